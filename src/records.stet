@@ -1,11 +1,25 @@
 // What the two input files hold, and the order in which the join takes their records.
+import csv
 import time { Timestamp }
 
-// A collar is assigned to a paddock from `start` up to, but not including, `expiry`.
-pub data Assignment { collar: Text, start: Timestamp, expiry: Timestamp, paddock: Text }
+pub type Name = Text where not it.is_empty(), "can't be empty"
 
 // The join never looks at the coordinates, so they're kept as they were written.
-pub data Position { collar: Text, time: Timestamp, latitude: Text, longitude: Text }
+pub type Latitude = Text where is_angle(it, 90.0), "must be a number from -90 to 90"
+pub type Longitude = Text where is_angle(it, 180.0), "must be a number from -180 to 180"
+
+fn is_angle(text: Str, limit: F64) -> Bool {
+  text.to_float() is some(degrees) and degrees.abs() <= limit
+}
+
+// A collar is assigned to a paddock from `start` up to, but not including, `expiry`.
+pub data Assignment { collar: Name, start: Timestamp, expiry: Timestamp, paddock: Name }
+  where start <= expiry, "the expiry is before the start"
+
+pub data Position { collar: Name, time: Timestamp, latitude: Latitude, longitude: Longitude }
+
+pub Assignment is csv.Csv
+pub Position is csv.Csv
 
 pub type Kind = assignment | position
 

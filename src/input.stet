@@ -1,0 +1,77 @@
+// Streams the records of a CSV file that has a header, and one record on each line.
+import csv
+import io
+import streams
+import system
+
+pub data BadLine { file: Text, line: Size, reason: Text }
+
+BadLine is Shown {
+  fn text(self) -> Text { "{@file}, line {@line}: {@reason}" }
+}
+
+pub unique type Input<T> {
+  file: io.File,
+  lines: streams.LineReader,
+  rows: csv.LineReader,
+  pub readonly next: T? = none,  // This is the first record that hasn't been taken.
+}
+
+pub fn open<T: csv.Csv + Owned>(path: Path) -> Input<T> {
+  var input = Input<T> {
+    file: io.open(path),
+    lines: streams.LineReader.new(system.no_limit),
+    rows: csv.named_line_reader(','),
+  }
+
+  input.rows.max_row_bytes = system.no_limit
+  input.read_header()
+  input.advance()
+  input
+}
+
+fn Input.read_header<T: csv.Csv + Owned>(edit self) {
+  while @rows.names.is_empty() and @read_line() { _ = @parse_line() }
+  for column in csv.column_names<T>() {
+    if not @rows.names.has(column) { fail @bad_line("expected a header with a {column} column") }
+  }
+}
+
+// Takes `next`, and reads the record after it.
+pub fn Input.advance<T: csv.Csv + Owned>(edit self) {
+  @next = none
+  while @read_line() {
+    if @parse_line() {
+      @next = @rows.decode<T>() catch e { fail @bad_line(describe(e)) }
+      return
+    }
+  }
+}
+
+fn describe(problem: csv.RecordError) -> Text {
+  if problem.column.is_empty() {
+    "{problem.message}"
+  } else {
+    "{problem.column}: {problem.message}"
+  }
+}
+
+fn Input.read_line(edit self) -> Bool { @file.next_line(edit @lines) }
+
+// Returns false for the header or a blank line.
+fn Input.parse_line(edit self) -> Bool {
+  var parsed = @rows.add_line(@lines.line_with_ending())
+
+  // A row ends with its line, so that a stray quote can't swallow the records after it.
+  if @rows.is_mid_row() { parsed = @rows.end() }
+  match parsed {
+    :row => true
+    :need_input => false
+    :invalid(kind) => fail @bad_line("{kind.message()}")
+  }
+}
+
+// Blames the line that was read last, which is the one that `next` came from.
+pub fn Input.bad_line(self, reason: Str) -> BadLine {
+  BadLine { file: @file.name, line: max(@lines.number, 1), reason }
+}

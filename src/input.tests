@@ -1,0 +1,64 @@
+import system { FakeDisk }
+import ./examples { assignment, position }
+import ./records { Assignment, Position }
+
+with Fs, Disk, FileInfo, FileControl = FakeDisk.new()
+
+const position_header = "collar,time,latitude,longitude\n"
+const assignment_header = "collar,start,expiry,paddock\n"
+
+fn read_all<T: csv.Csv + Owned + Copy>(contents: [u8]) -> List<T> {
+  io.save("in", contents)
+  var input = open<T>("in"), found = List<T>()
+  while input.next is some(record) {
+    found.push(record)
+    input.advance()
+  }
+
+  found
+}
+
+fn refusal<T: csv.Csv + Owned + Copy>(contents: [u8]) -> Text {
+  _ = read_all<T>(contents) catch BadLine(bad) { return "{bad.line}: {bad.reason}" }
+  "accepted"
+}
+
+test "reads a spreadsheet's export" {
+  contents = "\u{feff}paddock,note,collar,start,expiry\r\n\r\n"
+    + "\"North, \"\"top\"\"\",wet,A,1970-01-01T00:01:00Z,1970-01-01T12:02:00+12:00"
+  expect read_all<Assignment>(contents) == [assignment("A", 1, 2, "North, \"top\"")]
+}
+
+test "reads positions, or just a header" {
+  expect read_all<Position>(position_header).is_empty()
+  expect read_all<Position>(position_header + "A,1970-01-01T00:01:00Z,-43.5,172.6\n")
+    == [position("A", 1)]
+}
+
+test "a missing or wrong header is refused" {
+  expect refusal<Position>("") == "1: expected a header with a collar column"
+  expect refusal<Position>(assignment_header) == "1: expected a header with a time column"
+}
+
+test "a bad position is refused with its line" {
+  not_a_time = "time: must be a date and time, such as 2026-01-02T03:04:05Z"
+  cases: List<(Str, Str)> = [
+    (",2027-01-01T00:00:00Z,1,2", "collar: can't be empty"),
+    ("A,2027-02-30T00:00:00Z,1,2", not_a_time),
+    ("A,2027-01-01T00:00:00,1,2", not_a_time),
+    ("A,2027-01-01T00:00:00Z,90.1,2", "latitude: must be a number from -90 to 90"),
+    ("A,2027-01-01T00:00:00Z,1,NaN", "longitude: must be a number from -180 to 180"),
+    ("A,2027-01-01T00:00:00Z,1", "a row has a different number of cells than the header"),
+    ("\"A,2027-01-01T00:00:00Z,1,2\nB\",2027-01-01T00:00:00Z,1,2", "a quote isn't closed"),
+  ]
+
+  for (line, reason) in cases {
+    expect refusal<Position>("{position_header}\n{line}\n") == "3: {reason}"
+  }
+}
+
+test "a bad assignment is refused with its line" {
+  backward = "A,2027-01-02T00:00:00Z,2027-01-01T00:00:00Z,North"
+  expect refusal<Assignment>(assignment_header + backward) == "2: the expiry is before the start"
+  expect refusal<Assignment>(concat([assignment_header, [0xff]])) == "2: the data isn't valid UTF-8"
+}
