@@ -10,7 +10,7 @@
 ## Rules that must always hold
 1. Every position gets exactly one record, in the order of the positions file.
 2. A record names the most recently started assignment that was in force for that collar at that
-   time, and says `none` only if there wasn't one.
+   time, and says `unassigned` only if there wasn't one.
 3. An animal is never matched to an assignment that has expired, hasn't started, or is another
    collar's.
 4. However often the join is killed or the power fails, the finished file is byte for byte what one

@@ -1,0 +1,56 @@
+// Feeds both inputs to the joiner in the order of their keys, and its answers to the output.
+import ./input { Input }
+import ./joiner { Joiner, OutOfOrder }
+import ./output { Output }
+import ./records { Assignment, Position }
+
+pub data Counts { assigned: Size = 0, unassigned: Size = 0 }
+
+pub fn Counts.summary(self) -> Text {
+  total = (@assigned + @unassigned).with_noun("position", "positions")
+  "{total}, {@assigned} assigned, {@unassigned} unassigned"
+}
+
+pub unique type Merge {
+  positions: Input<Position>,
+  assignments: Input<Assignment>,
+  joiner: Joiner,
+  pub readonly counts: Counts,
+}
+
+pub fn open(positions: Path, assignments: Path) -> Merge {
+  Merge {
+    positions: input.open<Position>(positions),
+    assignments: input.open<Assignment>(assignments),
+    joiner: Joiner.new(),
+    counts: Counts {},
+  }
+}
+
+// The assignments are read to their end even after the last position, since one that's out of order
+// there could have changed an earlier answer.
+pub fn Merge.is_done(self) -> Bool { @positions.next is none and @assignments.next is none }
+
+// Takes one record, from whichever input has the earlier one.
+pub fn Merge.step(edit self, edit out: Output) {
+  require not @is_done()
+
+  if @assignments.next is some(assignment) and goes_first(assignment, @positions.next) {
+    @joiner.add(assignment) catch e { fail @assignments.bad_line(describe(e)) }
+    @assignments.advance()
+  } else if @positions.next is some(position) {
+    found = @joiner.locate(position) catch e { fail @positions.bad_line(describe(e)) }
+    out.append(position, found)
+    if found is none { @counts.unassigned += 1 } else { @counts.assigned += 1 }
+    @positions.advance()
+  }
+}
+
+fn goes_first(assignment: Assignment, position: Position?) -> Bool {
+  waiting = position else return true
+  assignment.key().is_before(waiting.key())
+}
+
+fn describe(late: OutOfOrder) -> Text {
+  "out of order: the join has already reached collar {late.reached.collar} at {late.reached.time}"
+}
