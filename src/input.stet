@@ -3,6 +3,7 @@ import csv
 import io
 import streams
 import system
+import ./prefix { Prefix }
 
 pub data BadLine { file: Text, line: Size, reason: Text }
 
@@ -10,14 +11,23 @@ BadLine is Shown {
   fn text(self) -> Text { "{@file}, line {@line}: {@reason}" }
 }
 
+// The part of the file that was already joined is no longer the same.
+pub data InputChanged { file: Text }
+
 pub unique type Input<T> {
   file: io.File,
   lines: streams.LineReader,
   rows: csv.LineReader,
-  pub readonly next: T? = none,  // This is the first record that hasn't been taken.
+  scanned: Prefix = Prefix {},
+
+  // `next` is the first record that hasn't been taken. `taken` stops short of it, so a resumed run
+  // reads it again.
+  pub readonly next: T? = none,
+  pub readonly taken: Prefix = Prefix {},
 }
 
-pub fn open<T: csv.Csv + Owned>(path: Path) -> Input<T> {
+// Opens the file at the record after `taken`, which is empty to start at the first one.
+pub fn open<T: csv.Csv + Owned>(path: Path, taken: Prefix) -> Input<T> {
   var input = Input<T> {
     file: io.open(path),
     lines: streams.LineReader.new(system.no_limit),
@@ -26,8 +36,17 @@ pub fn open<T: csv.Csv + Owned>(path: Path) -> Input<T> {
 
   input.rows.max_row_bytes = system.no_limit
   input.read_header()
+  if taken.size > 0 { input.skip(taken) }
   input.advance()
   input
+}
+
+// This goes by whole lines, so it also notices a last line that had no ending and has since grown.
+fn Input.skip(edit self, taken: Prefix) {
+  claim if succeeds { @scanned == taken }
+
+  while @scanned.size < taken.size and @read_line() {}
+  if @scanned != taken { fail InputChanged { file: @file.name } }
 }
 
 fn Input.read_header<T: csv.Csv + Owned>(edit self) {
@@ -40,6 +59,7 @@ fn Input.read_header<T: csv.Csv + Owned>(edit self) {
 // Takes `next`, and reads the record after it.
 pub fn Input.advance<T: csv.Csv + Owned>(edit self) {
   @next = none
+  @taken = @scanned
   while @read_line() {
     if @parse_line() {
       @next = @rows.decode<T>() catch e { fail @bad_line(describe(e)) }
@@ -56,7 +76,11 @@ fn describe(problem: csv.RecordError) -> Text {
   }
 }
 
-fn Input.read_line(edit self) -> Bool { @file.next_line(edit @lines) }
+fn Input.read_line(edit self) -> Bool {
+  if not @file.next_line(edit @lines) { return false }
+  @scanned.extend(@lines.line_with_ending())
+  true
+}
 
 // Returns false for the header or a blank line.
 fn Input.parse_line(edit self) -> Bool {

@@ -9,7 +9,7 @@ const assignment_header = "collar,start,expiry,paddock\n"
 
 fn read_all<T: csv.Csv + Owned + Copy>(contents: [u8]) -> List<T> {
   io.save("in", contents)
-  var input = open<T>("in"), found = List<T>()
+  var input = open<T>("in", Prefix {}), found = List<T>()
   while input.next is some(record) {
     found.push(record)
     input.advance()
@@ -61,4 +61,39 @@ test "a bad assignment is refused with its line" {
   backward = "A,2027-01-02T00:00:00Z,2027-01-01T00:00:00Z,North"
   expect refusal<Assignment>(assignment_header + backward) == "2: the expiry is before the start"
   expect refusal<Assignment>(concat([assignment_header, [0xff]])) == "2: the data isn't valid UTF-8"
+}
+
+fn position_line(collar: Str) -> Text { "{collar},1970-01-01T00:01:00Z,-43.5,172.6" }
+
+// Returns the place after the first `count` positions.
+fn place_after(contents: Str, count: Int) -> Prefix {
+  io.save("in", contents)
+  var input = open<Position>("in", Prefix {})
+  for _ in 0..count { input.advance() }
+  input.taken
+}
+
+test "resumes at any record, whatever lies between them" {
+  // Only the first byte-order mark is dropped, wherever the reading starts.
+  collars = ["A", "\u{feff}B", "C"]
+  gap = each("\n", "\r\n", "\n\n\r\n")
+  contents = "\u{feff}\n{position_header}" + collars.map(position_line).join(gap) + each("", gap)
+  count = each(0..=3)
+  resumed = open<Position>("in", place_after(contents, count))
+  expect resumed.next == collars.get(count).map(collar => position(collar, 1))
+}
+
+test "a resumed file still counts lines from its start" {
+  var resumed = open<Position>(
+    "in",
+    place_after("{position_header}{position_line("A")}\n{position_line("B")}\nbad", 1),
+  )
+  expect resumed.advance() fails BadLine { line: 4, .. }
+}
+
+test "a change to what was taken is noticed" {
+  contents = position_header + position_line("A")
+  place = place_after(contents, 1)
+  io.save("in", each(position_header + position_line("B"), contents + "5", copy position_header))
+  expect open<Position>("in", place) fails InputChanged { file: "in" }
 }

@@ -2,7 +2,7 @@
 import cli
 import io
 import system
-import ./input { BadLine }
+import ./input { BadLine, InputChanged }
 import ./job
 
 // Matches each collar position to the paddock assignment that was in force at the time.
@@ -36,11 +36,14 @@ fn report(exit_code: u8, message: Str) -> u8 {
   io.report(exit_code, "collars: {system.unquoted_line(message)}")
 }
 
+fn cannot_resume(reason: Str) -> u8 { report(3, "{reason}. To start over, use a new job folder") }
+
 fn main() -> u8 {
   options = cli.read<Options>("collars") catch e { return cli.report(e) }
   run(options.command) catch e {
     return match e {
       BadLine(bad) => report(1, bad.text())
+      InputChanged(changed) => cannot_resume("{changed.file} isn't the file that this job joined")
       io.Error(failure) => report(2, failure.unquoted())
     }
   }

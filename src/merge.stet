@@ -2,6 +2,7 @@
 import ./input { Input }
 import ./joiner { Joiner, OutOfOrder }
 import ./output { Output }
+import ./prefix { Prefix }
 import ./records { Assignment, Position }
 
 pub data Counts { assigned: Size = 0, unassigned: Size = 0 }
@@ -20,8 +21,8 @@ pub unique type Merge {
 
 pub fn open(positions: Path, assignments: Path) -> Merge {
   Merge {
-    positions: input.open<Position>(positions),
-    assignments: input.open<Assignment>(assignments),
+    positions: input.open<Position>(positions, Prefix {}),
+    assignments: input.open<Assignment>(assignments, Prefix {}),
     joiner: Joiner.new(),
     counts: Counts {},
   }
