@@ -1,7 +1,8 @@
 // A job is a folder that holds one join's output. The output gets its final name only once it's
 // whole.
 import io
-import ./merge { Counts }
+import ./checkpoint { Counts }
+import ./merge
 import ./output
 
 const partial_name = "matches.csv.partial"

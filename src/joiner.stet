@@ -1,5 +1,6 @@
 // The as-of join itself. It's given the records of both files in the order of their keys, and
 // remembers only the assignments that a later position could still match.
+import bytes { Bytes }
 import time { Timestamp }
 import ./records { Assignment, Key, Kind, Position }
 import ./matching { is_in_force, right_match }
@@ -18,6 +19,8 @@ pub type Joiner { reached: Reached? = none, held: List<Assignment> = [] }
   claim every i in 1..@held.size {
     @held[i - 1].collar == @held[i].collar and @held[i - 1].expiry > @held[i].expiry
   }
+
+pub Joiner is Bytes
 
 pub fn Joiner.new() -> Joiner {
   claim result.stands_for([])

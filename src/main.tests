@@ -35,7 +35,7 @@ const matches = """
 
   """
 
-const finished = "finished: 5 positions, 3 assigned, 2 unassigned\n"
+const finished = "finished: 5 joined, 3 assigned, 2 unassigned\n"
 
 fn with_tool(scene: fn()) {
   scenarios.run(

@@ -1,16 +1,10 @@
 // Feeds both inputs to the joiner in the order of their keys, and its answers to the output.
+import ./checkpoint { Counts }
 import ./input { Input }
 import ./joiner { Joiner, OutOfOrder }
 import ./output { Output }
 import ./prefix { Prefix }
 import ./records { Assignment, Position }
-
-pub data Counts { assigned: Size = 0, unassigned: Size = 0 }
-
-pub fn Counts.summary(self) -> Text {
-  total = (@assigned + @unassigned).with_noun("position", "positions")
-  "{total}, {@assigned} assigned, {@unassigned} unassigned"
-}
 
 pub unique type Merge {
   positions: Input<Position>,
