@@ -95,6 +95,10 @@ fn Input.parse_line(edit self) -> Bool {
   }
 }
 
+pub fn Input.fail_if_longer(self) {
+  if @next is not none { fail InputChanged { file: @file.name } }
+}
+
 // Blames the line that was read last, which is the one that `next` came from.
 pub fn Input.bad_line(self, reason: Str) -> BadLine {
   BadLine { file: @file.name, line: max(@lines.number, 1), reason }

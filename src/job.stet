@@ -1,19 +1,58 @@
-// A job is a folder that holds one join's output. The output gets its final name only once it's
-// whole.
+// A job is a folder that holds one join's output and its checkpoint.
+//
+// The output is synced before each checkpoint is saved, and the save replaces the old one
+// atomically. So after a crash the output may be ahead of the checkpoint, but never behind it. The
+// output gets its final name after the last checkpoint, and that rename is what finishes the job.
 import io
-import ./checkpoint { Counts }
-import ./merge
+import ./checkpoint { Checkpoint, Counts }
+import ./merge { Merge }
 import ./output
 
-const partial_name = "matches.csv.partial"
-const finished_name = "matches.csv"
+// How many input records to take between two checkpoints.
+pub type Interval = Int where it >= 1, "must be at least 1"
 
-pub fn run(positions: Path, assignments: Path, folder: Path) -> Counts {
-  var merging = merge.open(positions, assignments)
+// The checkpoint can't be read, or there's a finished output without one.
+pub data CheckpointLost { file: Text }
+
+fn checkpoint_path(folder: Path) -> Path { "{folder}/checkpoint" }
+fn partial_path(folder: Path) -> Path { "{folder}/matches.csv.partial" }
+fn finished_path(folder: Path) -> Path { "{folder}/matches.csv" }
+
+fn load(folder: Path) -> Checkpoint? {
+  path = checkpoint_path(folder)
+  saved = io.read(path) catch io.Error { reason: :missing, .. } { return none }
+  checkpoint.decode(saved) else fail CheckpointLost { file: path.display() }
+}
+
+fn save(folder: Path, progress: Checkpoint) {
+  io.save(checkpoint_path(folder), checkpoint.encode(progress))
+}
+
+// Runs the job to its end, from wherever it has got to. It's safe to call again after any failure.
+pub fn run(positions: Path, assignments: Path, folder: Path, interval: Interval) -> Counts {
   io.make_folders(folder)
-  var out = output.create("{folder}/{partial_name}")
-  while not merging.is_done() { merging.step(edit out) }
-  out.sync()
-  io.rename_new("{folder}/{partial_name}", "{folder}/{finished_name}")
+
+  // The last run may have been killed between a rename and its sync, and this one builds on that.
+  io.sync(folder)
+
+  saved = load(folder)
+  if io.exists(finished_path(folder)) {
+    last = saved else fail CheckpointLost { file: checkpoint_path(folder).display() }
+    merge.open(positions, assignments, last).fail_if_longer()
+    output.verify(finished_path(folder), last.output)
+    return last.counts
+  }
+
+  from = saved else checkpoint.beginning()
+  var merging = merge.open(positions, assignments, from)
+  var out = output.open(partial_path(folder), from.output)
+  loop {
+    merging.run_batch(edit out, interval)
+    synced = out.sync()
+    save(folder, merging.checkpoint(synced))
+    if merging.is_done() { break }
+  }
+
+  io.rename_new(partial_path(folder), finished_path(folder))
   merging.counts
 }

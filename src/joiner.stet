@@ -29,6 +29,8 @@ pub fn Joiner.new() -> Joiner {
   Joiner {}
 }
 
+pub fn Joiner.held_count(self) -> Size { @held.size }
+
 pub fn Joiner.has_passed(self, key: Key) -> Bool {
   @reached is some(reached) and key.is_before(reached.key())
 }

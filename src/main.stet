@@ -3,30 +3,36 @@ import cli
 import io
 import system
 import ./input { BadLine, InputChanged }
-import ./job
+import ./job { CheckpointLost }
+import ./output { OutputChanged }
 
 // Matches each collar position to the paddock assignment that was in force at the time.
 data Options { command: Command }
 
 type Command =
-  | join(Join)  // join two sorted files
+  | join(Join)  // join two sorted files, or resume a join that was stopped
 
 data Join {
-  positions: cli.File,    // CSV with collar, time, latitude and longitude
-  assignments: cli.File,  // CSV with collar, start, expiry and paddock
-  job: cli.File,          // the folder for the output and the saved progress
+  positions: cli.File,                 // CSV with collar, time, latitude and longitude
+  assignments: cli.File,               // CSV with collar, start, expiry and paddock
+  job: cli.File,                       // the folder for the output and the saved progress
+  save_every: job.Interval = 100_000,  // save progress after this many input records
 }
 
 Options is cli.Cli { command as "COMMAND" }
 
 Join is cli.Cli {
-  positions as "--positions FILE", assignments as "--assignments FILE", job as "--job FOLDER"
+  positions as "--positions FILE",
+  assignments as "--assignments FILE",
+  job as "--job FOLDER",
+  save_every as "--save-every N"
 }
 
 fn run(command: Command) {
   match command {
     :join(join) => {
-      counts = job.run(join.positions.path(), join.assignments.path(), join.job.path())
+      counts =
+        job.run(join.positions.path(), join.assignments.path(), join.job.path(), join.save_every)
       Console.print("finished: {counts.summary()}")
     }
   }
@@ -44,6 +50,8 @@ fn main() -> u8 {
     return match e {
       BadLine(bad) => report(1, bad.text())
       InputChanged(changed) => cannot_resume("{changed.file} isn't the file that this job joined")
+      OutputChanged(changed) => cannot_resume("{changed.file} isn't the file that this job wrote")
+      CheckpointLost(lost) => cannot_resume("{lost.file} is missing or damaged")
       io.Error(failure) => report(2, failure.unquoted())
     }
   }

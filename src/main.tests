@@ -1,5 +1,8 @@
 // These tests run the real main on a simulated machine.
-import server/scenarios { CommandResult, read_file, run_command, write_file }
+import server/scenarios {
+  CommandResult, power_loss, read_file, read_file_bytes, run_command, write_file,
+}
+import ./checkpoint
 import ./examples { Report, Stay }
 import ./records { Assignment, Position }
 
@@ -112,5 +115,65 @@ test "a missing file or option is reported" with scenarios {
   with_tool(() => {
     expect_stops(join.replace("a.csv", "x"), 2, "x: no such file or folder")
     expect run_command("join --job job").exit_code == 2
+  })
+}
+
+// Whatever has happened, the checkpoint is whole, and the output has what it counts.
+fn expect_consistent() {
+  expect read_file("job/matches.csv") is none or read_file("job/matches.csv") == matches
+  if read_file_bytes("job/checkpoint") is some(saved) {
+    kept = (checkpoint.decode(saved) else panic("the checkpoint is damaged")).output.size
+    found =
+      read_file_bytes("job/matches.csv") else read_file_bytes("job/matches.csv.partial") else []
+    expect found.starts_with(matches.bytes[..kept])
+  }
+}
+
+test "whatever fails, running it again gives the same file" with scenarios {
+  set_time_limit(120s)
+  command = "{join} --save-every {each(1, 4)}"
+  with_tool(() => {
+    simulate(() => {
+      // The second run is the recovery, which may fail too.
+      for _ in 0..2 {
+        exit_code = run_command(command).exit_code
+        if exit_code == 0 { break }
+      }
+    })
+
+    expect_consistent()
+    expect_finishes(command)
+    power_loss()
+    expect read_file("job/matches.csv") == matches
+    expect_finishes(command)
+  })
+}
+
+// Leaves a job with a checkpoint after the second position, and torn bytes after its record.
+fn stop_partway() {
+  write_file("p.csv", positions.replace("-43.54", "south"))
+  expect run_command("{join} --save-every 1").exit_code == 1
+  write_file("p.csv", positions)
+  write_file("job/matches.csv.partial", partial_output() + "C1,2027-0".repeat(100))
+}
+
+fn partial_output() -> Text {
+  read_file("job/matches.csv.partial") else panic("there's no output")
+}
+
+test "a job goes on once its bad line is mended, and an older assignment still applies"
+    with scenarios {
+  with_tool(() => {
+    stop_partway()
+    expect partial_output().contains("Yard") and not partial_output().contains("North")
+    expect_finishes(join)
+  })
+}
+
+test "running a finished job again changes nothing" with scenarios {
+  with_tool(() => {
+    expect_finishes(join)
+    expect_finishes(join)
+    expect read_file("job/matches.csv.partial") is none
   })
 }

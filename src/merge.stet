@@ -1,5 +1,5 @@
 // Feeds both inputs to the joiner in the order of their keys, and its answers to the output.
-import ./checkpoint { Counts }
+import ./checkpoint { Checkpoint, Counts }
 import ./input { Input }
 import ./joiner { Joiner, OutOfOrder }
 import ./output { Output }
@@ -13,12 +13,27 @@ pub unique type Merge {
   pub readonly counts: Counts,
 }
 
-pub fn open(positions: Path, assignments: Path) -> Merge {
+pub fn open(positions: Path, assignments: Path, from: Checkpoint) -> Merge {
+  claim if succeeds {
+    result.joiner == from.joiner and result.counts == from.counts
+  }
+
   Merge {
-    positions: input.open<Position>(positions, Prefix {}),
-    assignments: input.open<Assignment>(assignments, Prefix {}),
-    joiner: Joiner.new(),
-    counts: Counts {},
+    positions: input.open<Position>(positions, from.positions),
+    assignments: input.open<Assignment>(assignments, from.assignments),
+    joiner: from.joiner,
+    counts: from.counts,
+  }
+}
+
+// `synced` is the output that the steps so far have written.
+pub fn Merge.checkpoint(self, synced: Prefix) -> Checkpoint {
+  Checkpoint {
+    positions: @positions.taken,
+    assignments: @assignments.taken,
+    output: synced,
+    joiner: @joiner,
+    counts: @counts,
   }
 }
 
@@ -26,8 +41,25 @@ pub fn open(positions: Path, assignments: Path) -> Merge {
 // there could have changed an earlier answer.
 pub fn Merge.is_done(self) -> Bool { @positions.next is none and @assignments.next is none }
 
+// A finished job can't take more records.
+pub fn Merge.fail_if_longer(self) {
+  @positions.fail_if_longer()
+  @assignments.fail_if_longer()
+}
+
+// Takes `interval` records, or as many as are left. A checkpoint has every assignment that the
+// joiner holds, so a batch is never shorter than that list, or saving could cost far more than
+// joining.
+pub fn Merge.run_batch(edit self, edit out: Output, interval: Int) {
+  var steps = 0
+  while steps < max(interval, @joiner.held_count()) and not @is_done() {
+    @step(edit out)
+    steps += 1
+  }
+}
+
 // Takes one record, from whichever input has the earlier one.
-pub fn Merge.step(edit self, edit out: Output) {
+fn Merge.step(edit self, edit out: Output) {
   require not @is_done()
 
   if @assignments.next is some(assignment) and goes_first(assignment, @positions.next) {

@@ -2,6 +2,7 @@
 import csv
 import io
 import time { Timestamp }
+import ./prefix { Prefix }
 import ./records { Assignment, Position }
 
 const flush_bytes = 256 << 10
@@ -34,14 +35,41 @@ fn record_of(position: Position, found: Assignment?) -> Record {
   }
 }
 
-pub unique type Output { file: io.File, pending: csv.Writer, size: Size }
+// The file is missing, or doesn't have the records that the checkpoint counts.
+pub data OutputChanged { file: Text }
 
-pub fn create(path: Path) -> Output {
+pub unique type Output { file: io.File, pending: csv.Writer, written: Prefix }
+
+// Opens the file to append after `kept`, which is empty for a new job. Whatever follows that part
+// was written after the last checkpoint, so it's cut off, and the join will write it again.
+pub fn open(path: Path, kept: Prefix) -> Output {
+  is_new = kept.size == 0
+  if not is_new and not starts_with(path, kept) { fail OutputChanged { file: path.display() } }
   file = io.open_to_write(path)
-  file.resize(0)
+  file.resize(kept.size)
+
   var pending = csv.Writer.for_programs(',', line_ending: :lf)
-  pending.write_header<Record>()
-  Output { file, pending, size: 0 }
+  if is_new {
+    pending.write_header<Record>()
+  } else {
+    pending.use_header(csv.column_names<Record>())
+  }
+
+  Output { file, pending, written: kept }
+}
+
+// Fails unless the file is exactly `whole`.
+pub fn verify(path: Path, whole: Prefix) {
+  if io.stat(path)?.size != whole.size or not starts_with(path, whole) {
+    fail OutputChanged { file: path.display() }
+  }
+}
+
+fn starts_with(path: Path, expected: Prefix) -> Bool {
+  file = io.open(path) catch io.Error { reason: :missing, .. } { return false }
+  var found = Prefix {}
+  file.read_with(max_bytes: expected.size, chunk => found.extend(chunk))
+  found == expected
 }
 
 pub fn Output.append(edit self, position: Position, found: Assignment?) {
@@ -54,12 +82,13 @@ pub fn Output.append(edit self, position: Position, found: Assignment?) {
 
 fn Output.flush(edit self) {
   text = @pending.take_text()
-  @file.write_at(@size, text)
-  @size += text.size
+  @file.write_at(@written.size, text)
+  @written.extend(text)
 }
 
-// Makes every record so far durable.
-pub fn Output.sync(edit self) {
+// Makes every record so far durable, and returns the part of the file that they fill.
+pub fn Output.sync(edit self) -> Prefix {
   @flush()
   @file.sync()
+  @written
 }
