@@ -16,6 +16,7 @@ pub data InputChanged { file: Text }
 
 pub unique type Input<T> {
   file: io.File,
+  opened: io.Stat,
   lines: streams.LineReader,
   rows: csv.LineReader,
   scanned: Prefix = Prefix {},
@@ -28,8 +29,15 @@ pub unique type Input<T> {
 
 // Opens the file at the record after `taken`, which is empty to start at the first one.
 pub fn open<T: csv.Csv + Owned>(path: Path, taken: Prefix) -> Input<T> {
+  file = io.open(path)
+  opened = file.stat()
+
+  // A pipe can't be read again after a crash.
+  if opened.kind is not :file { fail file.error(:not_file) }
+
   var input = Input<T> {
-    file: io.open(path),
+    file,
+    opened,
     lines: streams.LineReader.new(system.no_limit),
     rows: csv.named_line_reader(','),
   }
@@ -93,6 +101,11 @@ fn Input.parse_line(edit self) -> Bool {
     :need_input => false
     :invalid(kind) => fail @bad_line("{kind.message()}")
   }
+}
+
+// If the file was written to while it was open, what was read may be a mix of two versions.
+pub fn Input.fail_if_edited(self) {
+  if @file.stat() != @opened { fail @file.error(:changed) }
 }
 
 pub fn Input.fail_if_longer(self) {

@@ -97,3 +97,11 @@ test "a change to what was taken is noticed" {
   io.save("in", each(position_header + position_line("B"), contents + "5", copy position_header))
   expect open<Position>("in", place) fails InputChanged { file: "in" }
 }
+
+test "a file that's edited while it's open is noticed" {
+  io.save("in", position_header)
+  input = open<Position>("in", Prefix {})
+  input.fail_if_edited()
+  io.open_to_write("in").add(position_line("A"))
+  expect input.fail_if_edited() fails io.Error { reason: :changed, .. }
+}

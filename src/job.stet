@@ -14,6 +14,12 @@ pub type Interval = Int where it >= 1, "must be at least 1"
 // The checkpoint can't be read, or there's a finished output without one.
 pub data CheckpointLost { file: Text }
 
+// Another run has the job.
+pub data Busy {}
+
+// An input is the very file that the job would write.
+pub data InputIsOutput { file: Text }
+
 fn checkpoint_path(folder: Path) -> Path { "{folder}/checkpoint" }
 fn partial_path(folder: Path) -> Path { "{folder}/matches.csv.partial" }
 fn finished_path(folder: Path) -> Path { "{folder}/matches.csv" }
@@ -30,7 +36,12 @@ fn save(folder: Path, progress: Checkpoint) {
 
 // Runs the job to its end, from wherever it has got to. It's safe to call again after any failure.
 pub fn run(positions: Path, assignments: Path, folder: Path, interval: Interval) -> Counts {
+  for path in [positions, assignments] {
+    if io.is_same_file(path, partial_path(folder)) { fail InputIsOutput { file: path.display() } }
+  }
+
   io.make_folders(folder)
+  _lock = io.lock("{folder}/", wait: 0s) catch io.Error { reason: :busy, .. } { fail Busy {} }
 
   // The last run may have been killed between a rename and its sync, and this one builds on that.
   io.sync(folder)
@@ -48,6 +59,7 @@ pub fn run(positions: Path, assignments: Path, folder: Path, interval: Interval)
   var out = output.open(partial_path(folder), from.output)
   loop {
     merging.run_batch(edit out, interval)
+    merging.fail_if_edited()
     synced = out.sync()
     save(folder, merging.checkpoint(synced))
     if merging.is_done() { break }

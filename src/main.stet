@@ -3,7 +3,7 @@ import cli
 import io
 import system
 import ./input { BadLine, InputChanged }
-import ./job { CheckpointLost }
+import ./job { Busy, CheckpointLost, InputIsOutput }
 import ./output { OutputChanged }
 
 // Matches each collar position to the paddock assignment that was in force at the time.
@@ -49,6 +49,8 @@ fn main() -> u8 {
   run(options.command) catch e {
     return match e {
       BadLine(bad) => report(1, bad.text())
+      InputIsOutput(same) => report(2, "{same.file} is this job's output, so it can't be an input")
+      Busy(_) => report(4, "this job is already running")
       InputChanged(changed) => cannot_resume("{changed.file} isn't the file that this job joined")
       OutputChanged(changed) => cannot_resume("{changed.file} isn't the file that this job wrote")
       CheckpointLost(lost) => cannot_resume("{lost.file} is missing or damaged")

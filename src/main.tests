@@ -1,6 +1,7 @@
 // These tests run the real main on a simulated machine.
 import server/scenarios {
-  CommandResult, power_loss, read_file, read_file_bytes, run_command, write_file,
+  CommandResult, check_concurrent, power_loss, remove_file, read_file, read_file_bytes, run_command,
+  write_file,
 }
 import ./checkpoint
 import ./examples { Report, Stay }
@@ -175,5 +176,98 @@ test "running a finished job again changes nothing" with scenarios {
     expect_finishes(join)
     expect_finishes(join)
     expect read_file("job/matches.csv.partial") is none
+  })
+}
+
+test "two joins at once act as if one ran after the other" with scenarios {
+  with_tool(() => {
+    write_file("other.csv", assignments.replace("North", "South"))
+    first = "{join} --save-every 4"
+    second = each(copy join, join.replace("a.csv", "other.csv"))
+    check_concurrent(first, second, busy: ["already running"])
+  })
+}
+
+const job_files = ["job/checkpoint", "job/matches.csv.partial", "job/matches.csv"]
+
+// Expects the job to be refused, and left exactly as it was.
+fn expect_cannot_resume(reason: Str) {
+  before = job_files.map(name => read_file_bytes(name))
+  stderr = "collars: {reason}. To start over, use a new job folder\n"
+  expect run_command(join) == CommandResult { exit_code: 3, stderr }
+  expect job_files.map(name => read_file_bytes(name)) == before
+}
+
+test "an input that changed before the saved place is refused until it's put back" with scenarios {
+  (name, original, changed) = each(
+    ("p.csv", positions, positions.replace("-43.51", "-43.59")),
+    ("a.csv", assignments, assignments.replace("North", "South")),
+  )
+  with_tool(() => {
+    if each(true, false) { stop_partway() } else { expect_finishes(join) }
+    write_file(name, changed)
+    expect_cannot_resume("{name} isn't the file that this job joined")
+    write_file(name, original)
+    expect_finishes(join)
+  })
+}
+
+test "an assignment that's added too late for a saved record is refused" with scenarios {
+  with_tool(() => {
+    stop_partway()
+    late = "C1,2027-01-02T09:00:00Z,2027-01-03T00:00:00Z,Late\n"
+    write_file("a.csv", assignments.replace("C2,", late + "C2,"))
+    reached = "collar C1 at 2027-01-02T09:00:00Z"
+    expect_stops(join, 1, "a.csv, line 4: out of order: the join has already reached {reached}")
+  })
+}
+
+test "a finished job doesn't pass for the join of longer inputs" with scenarios {
+  (name, longer) = each(
+    ("p.csv", positions + "C9,2027-01-01T00:00:00Z,0,0\n"),
+    ("a.csv", assignments + "C9,2027-01-01T00:00:00Z,2027-01-02T00:00:00Z,North\n"),
+  )
+  with_tool(() => {
+    expect_finishes(join)
+    write_file(name, longer)
+    expect_cannot_resume("{name} isn't the file that this job joined")
+  })
+}
+
+test "a damaged or missing output isn't built on" with scenarios {
+  name = "job/matches.csv.partial"
+  with_tool(() => {
+    stop_partway()
+    damage = each(some(partial_output().replace("Yard", "Yurt")), some("collar"), none)
+    if damage is some(damaged) { write_file(name, damaged) } else { remove_file(name) }
+    expect_cannot_resume("{name} isn't the file that this job wrote")
+  })
+}
+
+test "a finished output that was edited isn't called finished" with scenarios {
+  with_tool(() => {
+    expect_finishes(join)
+    write_file("job/matches.csv", each(matches.replace("Hill", "Hull"), matches + "more\n"))
+    expect_cannot_resume("job/matches.csv isn't the file that this job wrote")
+  })
+}
+
+test "a damaged checkpoint, or someone else's matches.csv, is left alone" with scenarios {
+  with_tool(() => {
+    write_file(each("job/checkpoint", "job/matches.csv"), "my own notes")
+    expect_cannot_resume("job/checkpoint is missing or damaged")
+  })
+}
+
+test "an input is never overwritten" with scenarios {
+  name = "job/matches.csv.partial"
+  with_tool(() => {
+    write_file(name, positions)
+    expect_stops(
+      join.replace("p.csv", name),
+      2,
+      "{name} is this job's output, so it can't be an input",
+    )
+    expect read_file(name) == positions
   })
 }

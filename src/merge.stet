@@ -41,6 +41,11 @@ pub fn Merge.checkpoint(self, synced: Prefix) -> Checkpoint {
 // there could have changed an earlier answer.
 pub fn Merge.is_done(self) -> Bool { @positions.next is none and @assignments.next is none }
 
+pub fn Merge.fail_if_edited(self) {
+  @positions.fail_if_edited()
+  @assignments.fail_if_edited()
+}
+
 // A finished job can't take more records.
 pub fn Merge.fail_if_longer(self) {
   @positions.fail_if_longer()
