@@ -34,6 +34,21 @@ fn save(folder: Path, progress: Checkpoint) {
   io.save(checkpoint_path(folder), checkpoint.encode(progress))
 }
 
+pub data State { is_finished: Bool, progress: Checkpoint }
+
+// This needs no lock. It looks for the finished file first, since the checkpoint never changes once
+// that's there.
+pub fn state(folder: Path) -> State {
+  if not io.exists(folder) { fail io.error(folder, :missing) }
+  if not io.exists(finished_path(folder)) {
+    return State { is_finished: false, progress: load(folder) else checkpoint.beginning() }
+  }
+
+  progress = load(folder) else fail CheckpointLost { file: checkpoint_path(folder).display() }
+  output.verify(finished_path(folder), progress.output)
+  State { is_finished: true, progress }
+}
+
 // Runs the job to its end, from wherever it has got to. It's safe to call again after any failure.
 pub fn run(positions: Path, assignments: Path, folder: Path, interval: Interval) -> Counts {
   for path in [positions, assignments] {
@@ -46,15 +61,12 @@ pub fn run(positions: Path, assignments: Path, folder: Path, interval: Interval)
   // The last run may have been killed between a rename and its sync, and this one builds on that.
   io.sync(folder)
 
-  saved = load(folder)
-  if io.exists(finished_path(folder)) {
-    last = saved else fail CheckpointLost { file: checkpoint_path(folder).display() }
-    merge.open(positions, assignments, last).fail_if_longer()
-    output.verify(finished_path(folder), last.output)
-    return last.counts
+  State { is_finished, progress: from } = state(folder)
+  if is_finished {
+    merge.open(positions, assignments, from).fail_if_longer()
+    return from.counts
   }
 
-  from = saved else checkpoint.beginning()
   var merging = merge.open(positions, assignments, from)
   var out = output.open(partial_path(folder), from.output)
   loop {

@@ -10,13 +10,18 @@ import ./output { OutputChanged }
 data Options { command: Command }
 
 type Command =
-  | join(Join)  // join two sorted files, or resume a join that was stopped
+  | join(Join)      // join two sorted files, or resume a join that was stopped
+  | status(Status)  // say how far a job has got
 
 data Join {
   positions: cli.File,                 // CSV with collar, time, latitude and longitude
   assignments: cli.File,               // CSV with collar, start, expiry and paddock
   job: cli.File,                       // the folder for the output and the saved progress
   save_every: job.Interval = 100_000,  // save progress after this many input records
+}
+
+data Status {
+  job: cli.File,  // the job's folder
 }
 
 Options is cli.Cli { command as "COMMAND" }
@@ -28,12 +33,19 @@ Join is cli.Cli {
   save_every as "--save-every N"
 }
 
+Status is cli.Cli { job as "--job FOLDER" }
+
 fn run(command: Command) {
   match command {
     :join(join) => {
       counts =
         job.run(join.positions.path(), join.assignments.path(), join.job.path(), join.save_every)
       Console.print("finished: {counts.summary()}")
+    }
+    :status(status) => {
+      state = job.state(status.job.path())
+      label = if state.is_finished { "finished" } else { "unfinished" }
+      Console.print("{label}: {state.progress.counts.summary()}")
     }
   }
 }

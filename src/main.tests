@@ -1,13 +1,15 @@
 // These tests run the real main on a simulated machine.
 import server/scenarios {
   CommandResult, check_concurrent, power_loss, remove_file, read_file, read_file_bytes, run_command,
-  write_file,
+  start_command, write_file,
 }
 import ./checkpoint
 import ./examples { Report, Stay }
 import ./records { Assignment, Position }
 
 const join = "join --positions p.csv --assignments a.csv --job job"
+
+const status = "status --job job"
 
 const positions = """
   collar,time,latitude,longitude
@@ -269,5 +271,31 @@ test "an input is never overwritten" with scenarios {
       "{name} is this job's output, so it can't be an input",
     )
     expect read_file(name) == positions
+  })
+}
+
+test "status says what has been saved" with scenarios {
+  with_tool(() => {
+    expect_stops(status, 2, "job: no such file or folder")
+    stop_partway()
+    expect run_command(status).stdout == "unfinished: 2 joined, 1 assigned, 1 unassigned\n"
+    expect_finishes(join)
+    expect run_command(status) == CommandResult { stdout: finished }
+  })
+}
+
+test "status can be asked while a join runs" with scenarios {
+  with_tool(() => {
+    stop_partway()
+    running = simulate(only: [], () => {
+      process = start_command("{join} --save-every 2")
+      answer = run_command(status)
+      expect answer.exit_code == 0
+      expect answer.stdout.starts_with("unfinished: ") or answer.stdout == finished
+      process
+    })
+
+    expect running.wait_for_exit(1h) == 0
+    expect read_file("job/matches.csv") == matches
   })
 }
