@@ -51,6 +51,14 @@ pub fn state(folder: Path) -> State {
 
 // Runs the job to its end, from wherever it has got to. It's safe to call again after any failure.
 pub fn run(positions: Path, assignments: Path, folder: Path, interval: Interval) -> Counts {
+  // Each checkpoint has the length that the latest sync of the output made durable.
+  claim before save(_, progress) {
+    last output.Output.sync returned synced and progress.output == synced
+  }
+
+  // The output gets its final name only after a save, with both inputs at their ends.
+  claim before io.rename_new(_, _, _) { last save returned _ and last Merge.is_done returned true }
+
   for path in [positions, assignments] {
     if io.is_same_file(path, partial_path(folder)) { fail InputIsOutput { file: path.display() } }
   }

@@ -67,6 +67,18 @@ pub fn Merge.run_batch(edit self, edit out: Output, interval: Int) {
 fn Merge.step(edit self, edit out: Output) {
   require not @is_done()
 
+  // A position is taken if and only if one record is appended, and it's that position's.
+  claim if succeeds {
+    Output.append.calls.size == Input<Position>.advance.calls.size
+  }
+
+  claim before Output.append(_, position, found) {
+    (old self).positions.next == position
+      and last Joiner.locate(_, located) returned answer
+      and located == position
+      and answer == found
+  }
+
   if @assignments.next is some(assignment) and goes_first(assignment, @positions.next) {
     @joiner.add(assignment) catch e { fail @assignments.bad_line(describe(e)) }
     @assignments.advance()

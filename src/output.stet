@@ -88,6 +88,12 @@ fn Output.flush(edit self) {
 
 // Makes every record so far durable, and returns the part of the file that they fill.
 pub fn Output.sync(edit self) -> Prefix {
+  claim if succeeds {
+    Output.flush returned _ and io.File.sync returned _ and result == @written
+  }
+
+  claim before io.File.write_at(_, _, _) { not io.File.sync called }
+
   @flush()
   @file.sync()
   @written
