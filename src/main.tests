@@ -299,3 +299,13 @@ test "status can be asked while a join runs" with scenarios {
     expect read_file("job/matches.csv") == matches
   })
 }
+
+test "progress is saved, less and less often, while assignments nest deeper" with scenarios {
+  nested = List.filled_by(100, i => examples.assignment("C0", i, 1000 - i, "North"))
+  with_tool(() => {
+    write_file("a.csv", assignments_file(nested) + "bad\n")
+    expect run_command("{join} --save-every 1").exit_code == 1
+    saved = checkpoint.decode(read_file_bytes("job/checkpoint") else [])
+    expect saved?.joiner.held_count() == 94  // The next batch would have ended at 103.
+  })
+}

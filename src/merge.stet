@@ -53,13 +53,13 @@ pub fn Merge.fail_if_longer(self) {
 }
 
 // Takes `interval` records, or as many as are left. A checkpoint has every assignment that the
-// joiner holds, so a batch is never shorter than that list, or saving could cost far more than
-// joining.
+// joiner holds, so a batch is at least a tenth as long as that list. Otherwise saving a very deep
+// one could cost far more than joining.
 pub fn Merge.run_batch(edit self, edit out: Output, interval: Int) {
-  var steps = 0
-  while steps < max(interval, @joiner.held_count()) and not @is_done() {
+  batch_size = max(interval, @joiner.held_count() / 10)
+  for _ in 0..batch_size {
+    if @is_done() { break }
     @step(edit out)
-    steps += 1
   }
 }
 
