@@ -11,3 +11,11 @@ END
 
 "$PROGRAM" join --positions p.csv --assignments a.csv --job job
 cmp expected job/matches.csv
+"$PROGRAM" status --job job | grep -qx 'finished: 1 joined, 1 assigned, 0 unassigned'
+
+# A pipe couldn't be read again after a crash, so it's refused at once.
+mkfifo pipe
+code=0
+"$PROGRAM" join --positions pipe --assignments a.csv --job piped 2> err || code=$?
+test "$code" = 2
+grep -q '^collars: pipe: ' err

@@ -1,0 +1,79 @@
+#!/usr/bin/env python3
+"""Kills the built program again and again, and compares its output with a plain join's."""
+import os
+import random
+import subprocess
+import time
+
+PROGRAM = os.environ["PROGRAM"]
+COLLARS, POSITIONS_EACH, ASSIGNMENTS_EACH, HOURS = 400, 500, 20, 300
+KILLS = 25
+
+rng = random.Random(1)
+stamps = [time.strftime("%Y-%m-%dT%H:%M:%SZ", time.gmtime(3600 * hour)) for hour in range(2 * HOURS)]
+
+
+def write_inputs():
+    """Returns the output that they should give."""
+    positions = ["collar,time,latitude,longitude\n"]
+    assignments = ["collar,start,expiry,paddock\n"]
+    expected = ["collar,time,latitude,longitude,status,paddock,start,expiry\n"]
+    for collar in sorted(f"C{n}" for n in range(COLLARS)):
+        starts = sorted(rng.choices(range(HOURS), k=ASSIGNMENTS_EACH))
+        stays = [(start, line, start + rng.randrange(60)) for line, start in enumerate(starts)]
+        for start, line, expiry in stays:
+            assignments.append(f"{collar},{stamps[start]},{stamps[expiry]},P{line}\n")
+        for hour in sorted(rng.choices(range(HOURS), k=POSITIONS_EACH)):
+            position = f"{collar},{stamps[hour]},{rng.uniform(-90, 90):.5f},172.6"
+            positions.append(position + "\n")
+            in_force = [stay for stay in stays if stay[0] <= hour < stay[2]]
+            if in_force:
+                start, line, expiry = max(in_force)
+                expected.append(f"{position},assigned,P{line},{stamps[start]},{stamps[expiry]}\n")
+            else:
+                expected.append(f"{position},unassigned,,,\n")
+    for name, lines in ("p.csv", positions), ("a.csv", assignments):
+        with open(name, "w") as file:
+            file.writelines(lines)
+    return "".join(expected)
+
+
+def join(job, save_every):
+    return [PROGRAM, "join", "--positions", "p.csv", "--assignments", "a.csv", "--job", job,
+            "--save-every", str(save_every)]
+
+
+def saved_positions(job):
+    return int(subprocess.check_output([PROGRAM, "status", "--job", job]).split()[1])
+
+
+def output(job):
+    with open(f"{job}/matches.csv", newline="") as file:
+        return file.read()
+
+
+expected = write_inputs()
+subprocess.run(join("whole", 10**9), check=True)
+assert output("whole") == expected, "an uninterrupted run differs from the plain join"
+
+os.mkdir("killed")
+saved, kills = 0, 0
+while kills < KILLS and not os.path.exists("killed/matches.csv"):
+    process = subprocess.Popen(join("killed", rng.randrange(50, 500)))
+    try:
+        # Most kills wait for new progress. The rest land while the run is still recovering.
+        if kills % 3 != 2:
+            while process.poll() is None and saved_positions("killed") == saved:
+                pass
+        time.sleep(rng.uniform(0, 0.003))
+    finally:
+        process.kill()
+    assert process.wait() in (-9, 0), "a resumed run failed"
+    kills += process.returncode == -9
+    before, saved = saved, saved_positions("killed")
+    assert saved >= before, "saved progress was lost"
+
+assert kills > 0, "the join ended before it could be killed"
+subprocess.run(join("killed", 10_000), check=True)
+assert output("killed") == expected, "the resumed output differs"
+print(f"killed {kills} times, the last at position {saved}")
