@@ -31,6 +31,7 @@ pub unique type Input<T> {
 pub fn open<T: csv.Csv + Owned>(path: Path, taken: Prefix) -> Input<T> {
   file = io.open(path)
   opened = file.stat()
+  if opened.kind is :folder { fail file.error(:is_folder) }
 
   // A pipe can't be read again after a crash.
   if opened.kind is not :file { fail file.error(:not_file) }

@@ -105,3 +105,8 @@ test "a file that's edited while it's open is noticed" {
   io.open_to_write("in").add(position_line("A"))
   expect input.fail_if_edited() fails io.Error { reason: :changed, .. }
 }
+
+test "a folder is refused as a folder" {
+  io.make_folders("in")
+  expect open<Position>("in", Prefix {}) fails io.Error { reason: :is_folder, .. }
+}
