@@ -18,3 +18,27 @@
 5. Progress that was saved isn't lost, and never counts a record that isn't safely on the disk.
 6. A file that looks finished is finished and right. Bad input, input that changed under a job, or a
    damaged job stops the join with a message.
+
+## Other rules
+- Columns are found by name, in any order. Other columns are ignored, and aren't copied to the output.
+- Blank lines, CR LF, a byte-order mark and a last line with no ending are accepted. A line break
+  inside a quoted cell isn't.
+- Collars and paddocks can't be empty, and are taken exactly as written, with their case and spaces.
+  The output doesn't escape a name that a spreadsheet would take for a formula.
+- A latitude is a number from -90 to 90, and a longitude from -180 to 180. Both are copied as written.
+- Times are compared to the nanosecond, and further digits are dropped.
+- Every assignment needs an expiry. One that's before the start is a bad line, and one that equals
+  the start is never in force.
+- The assignments are read to their end, so a bad line stops the join even if no position needs it.
+- Inputs have to be regular files, and can't be the job's own unfinished output. One that's written
+  to while the join runs stops it with exit code 2.
+- Between runs, an unfinished job's inputs may be moved, and may be edited after the saved place. A
+  new record that sorts before one that was already joined is refused as out of order.
+- Running a finished job again checks its files and changes nothing. If an input has gained records,
+  it's refused with exit code 3.
+- A `matches.csv` that's already there is never replaced. A `matches.csv.partial` with no checkpoint
+  is started again.
+- `--save-every` never affects the output, and may differ between runs. While the join holds more than
+  ten times that many overlapping assignments, it saves once in a tenth of their number of records.
+- `status` counts only what has been saved, and works while a join runs. It checks the output only of
+  a finished job, and never looks at the inputs.
