@@ -73,7 +73,8 @@ Proved, for every input:
   output returned. The output gets its final name only after a save, with both inputs at their ends.
 
 Only tested:
-- Reading and writing CSV, and the whole join from files to output, against two plain joins.
+- Reading and writing CSV, the sort order of collars, and the whole join from files to output, against
+  two plain joins.
 - That a resumed job gives the same file. A simulation tries kills, power cuts and disk failures at
   its file operations, and test/kill.py kills the real program 25 times in one job.
 - Two runs at once, and noticing changed or damaged files.
