@@ -7,9 +7,9 @@ import ./records { Assignment, Position }
 
 const flush_bytes = 256 << 10
 
-type Status = assigned | unassigned
+pub type Status = assigned | unassigned
 
-data Record {
+pub data Record {
   collar: Text,
   time: Timestamp,
   latitude: Text,
@@ -21,6 +21,21 @@ data Record {
 }
 
 Record is csv.Csv
+
+// The record repeats the position, and then gives the assignment or says that there was none.
+pub spec fn Record.reports(self, position: Position, found: Assignment?) -> Bool {
+  @collar == position.collar
+    and @time == position.time
+    and @latitude == position.latitude
+    and @longitude == position.longitude
+    and match found {
+      some(assignment) => @status is :assigned
+        and @paddock == assignment.paddock
+        and @start == assignment.start
+        and @expiry == assignment.expiry
+      none => @status is :unassigned and @paddock is none and @start is none and @expiry is none
+    }
+}
 
 fn record_of(position: Position, found: Assignment?) -> Record {
   Record {
@@ -38,7 +53,17 @@ fn record_of(position: Position, found: Assignment?) -> Record {
 // The file is missing, or doesn't have the records that the checkpoint counts.
 pub data OutputChanged { file: Text }
 
-pub unique type Output { file: io.File, pending: csv.Writer, written: Prefix }
+pub unique type Output {
+  file: io.File,
+  pending: csv.Writer,
+  pub readonly written: Prefix,
+
+  // Every record that this run has given to the CSV writer.
+  pub readonly appended: ProofOnly<List<Record>> = proof_only([]),
+}
+  claim every method except [append] {
+    @appended == old @appended and csv.Writer.write_record never called
+  }
 
 // Opens the file to append after `kept`, which is empty for a new job. Whatever follows that part
 // was written after the last checkpoint, so it's cut off, and the join will write it again.
@@ -73,14 +98,31 @@ fn starts_with(path: Path, expected: Prefix) -> Bool {
 }
 
 pub fn Output.append(edit self, position: Position, found: Assignment?) {
-  @pending.write_record(record_of(position, found)) catch e {
-    panic("a record fits its header: {e}")
-  }
+  // It writes exactly one record, which has this position and this answer.
+  claim csv.Writer.write_record.calls.size == 1
+  claim last csv.Writer.write_record<Record>(_, record) returned _
+    and record.reports(position, found)
+    and @appended == old @appended + [record]
 
+  record = record_of(position, found)
+  @pending.write_record(record) catch e { panic("a record fits its header: {e}") }
+  @appended = proof_only(@appended + [record])
   if @pending.pending_bytes() >= flush_bytes { @flush() }
 }
 
 fn Output.flush(edit self) {
+  // All the waiting text goes straight after what was written, once, and is counted.
+  claim before io.File.write_at(_, at, text) {
+    at == (old self).written.size and text == (old self).pending.pending_text()
+  }
+
+  claim if succeeds {
+    io.File.write_at.calls.size == 1
+      and io.File.write_at returned _
+      and @written.extends(old @written, (old self).pending.pending_text())
+      and @pending.pending_text() == ""
+  }
+
   text = @pending.take_text()
   @file.write_at(@written.size, text)
   @written.extend(text)
