@@ -19,16 +19,29 @@ pub unique type Input<T> {
   opened: io.Stat,
   lines: streams.LineReader,
   rows: csv.LineReader,
-  scanned: Prefix = Prefix {},
+  pub readonly scanned: Prefix = Prefix {},
 
   // `next` is the first record that hasn't been taken. `taken` stops short of it, so a resumed run
   // reads it again.
   pub readonly next: T? = none,
   pub readonly taken: Prefix = Prefix {},
+
+  // Every record that this run has taken.
+  pub readonly records: ProofOnly<List<T>> = proof_only([]),
 }
+  claim every method except [advance] {
+    identical(@next, old @next) and @taken == old @taken and identical(@records, old @records)
+  }
 
 // Opens the file at the record after `taken`, which is empty to start at the first one.
 pub fn open<T: csv.Csv + Owned>(path: Path, taken: Prefix) -> Input<T> {
+  claim if succeeds { result.records.is_empty() }
+  claim if succeeds and taken.size > 0 { result.taken == taken }
+  claim before io.open(opening) { opening == path }
+
+  // It reads just one record ahead, so `next` is the one at that place.
+  claim if succeeds { Input.advance.calls.size == 1 }
+
   file = io.open(path)
   opened = file.stat()
   if opened.kind is :folder { fail file.error(:is_folder) }
@@ -67,6 +80,37 @@ fn Input.read_header<T: csv.Csv + Owned>(edit self) {
 
 // Takes `next`, and reads the record after it.
 pub fn Input.advance<T: csv.Csv + Owned>(edit self) {
+  claim if succeeds {
+    identical(@records, match old @next {
+      some(record) => old @records + [record]
+      none => old @records
+    })
+  }
+
+  // The place moves to the end of the record that's taken, and not past the one after it.
+  claim @taken == old @scanned
+
+  // No record is skipped: each line that's read is parsed, the first row becomes `next`, and that's
+  // none only at the end of the file.
+  claim before csv.LineReader.decode(_, _) { last Input.parse_line returned true }
+  claim before Input.read_line(_) {
+    Input.read_line.calls.size == Input.parse_line.calls.size and not Input.parse_line returned true
+  }
+
+  claim if succeeds {
+    match @next {
+      some(record) => last Input.parse_line returned true
+        and any csv.LineReader.decode<T> returned row { identical(row, record) }
+      none => last Input.read_line returned false
+    }
+  }
+
+  @records = proof_only(
+    match @next {
+      some(record) => @records + [record]
+      none => @records
+    }
+  )
   @next = none
   @taken = @scanned
   while @read_line() {
@@ -86,6 +130,14 @@ fn describe(problem: csv.RecordError) -> Text {
 }
 
 fn Input.read_line(edit self) -> Bool {
+  claim if succeeds { last io.File.next_line returned found and result == found }
+  claim io.File.next_line.calls.size <= 1
+  claim if succeeds and result {
+    @scanned.extends(old @scanned, @lines.line_with_ending())
+  } else {
+    @scanned == old @scanned
+  }
+
   if not @file.next_line(edit @lines) { return false }
   @scanned.extend(@lines.line_with_ending())
   true
@@ -110,6 +162,8 @@ pub fn Input.fail_if_edited(self) {
 }
 
 pub fn Input.fail_if_longer(self) {
+  claim fails == (@next is not none)
+
   if @next is not none { fail InputChanged { file: @file.name } }
 }
 
