@@ -51,9 +51,27 @@ pub fn state(folder: Path) -> State {
 
 // Runs the job to its end, from wherever it has got to. It's safe to call again after any failure.
 pub fn run(positions: Path, assignments: Path, folder: Path, interval: Interval) -> Counts {
-  // Each checkpoint has the length that the latest sync of the output made durable.
-  claim before save(_, progress) {
-    last output.Output.sync returned synced and progress.output == synced
+  // Both places, the joiner, the counts and the output are restored from the same checkpoint.
+  claim before merge.open(positions_path, assignments_path, from) {
+    positions_path == positions
+      and assignments_path == assignments
+      and last state(read_from) returned found
+      and read_from == folder
+      and from == found.progress
+  }
+
+  claim before output.open(path, kept) {
+    path == partial_path(folder) and last merge.open(_, _, from) returned _ and kept == from.output
+  }
+
+  // They're saved as one too, as the latest batch left them, once all its output has been synced.
+  claim before save(into, progress) {
+    into == folder
+      and last Merge.run_batch(merging, _, _) returned _
+      and merging.is_at(progress)
+      and last output.Output.sync returned synced
+      and progress.output == synced
+      and after output.Output.append returned _ { output.Output.sync returned _ }
   }
 
   // The output gets its final name only after a save, with both inputs at their ends.

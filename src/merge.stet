@@ -13,9 +13,27 @@ pub unique type Merge {
   pub readonly counts: Counts,
 }
 
+// The checkpoint has this merge's place in both inputs, its joiner and its counts.
+pub spec fn Merge.is_at(self, progress: Checkpoint) -> Bool {
+  progress.positions == @positions.taken
+    and progress.assignments == @assignments.taken
+    and progress.joiner == @joiner
+    and progress.counts == @counts
+}
+
 pub fn open(positions: Path, assignments: Path, from: Checkpoint) -> Merge {
   claim if succeeds {
     result.joiner == from.joiner and result.counts == from.counts
+  }
+
+  // Both places are restored. A new job has none, and starts after the headers.
+  claim if succeeds and from.positions.size > 0 { result.positions.taken == from.positions }
+  claim if succeeds and from.assignments.size > 0 { result.assignments.taken == from.assignments }
+
+  // Each file is read as its own kind, from its own place.
+  claim before input.open<Position>(path, place) { path == positions and place == from.positions }
+  claim before input.open<Assignment>(path, place) {
+    path == assignments and place == from.assignments
   }
 
   Merge {
@@ -28,6 +46,8 @@ pub fn open(positions: Path, assignments: Path, from: Checkpoint) -> Merge {
 
 // `synced` is the output that the steps so far have written.
 pub fn Merge.checkpoint(self, synced: Prefix) -> Checkpoint {
+  claim @is_at(result) and result.output == synced
+
   Checkpoint {
     positions: @positions.taken,
     assignments: @assignments.taken,
@@ -39,7 +59,11 @@ pub fn Merge.checkpoint(self, synced: Prefix) -> Checkpoint {
 
 // The assignments are read to their end even after the last position, since one that's out of order
 // there could have changed an earlier answer.
-pub fn Merge.is_done(self) -> Bool { @positions.next is none and @assignments.next is none }
+pub fn Merge.is_done(self) -> Bool {
+  claim result == (@positions.next is none and @assignments.next is none)
+
+  @positions.next is none and @assignments.next is none
+}
 
 pub fn Merge.fail_if_edited(self) {
   @positions.fail_if_edited()
@@ -48,6 +72,8 @@ pub fn Merge.fail_if_edited(self) {
 
 // A finished job can't take more records.
 pub fn Merge.fail_if_longer(self) {
+  claim succeeds == @is_done()
+
   @positions.fail_if_longer()
   @assignments.fail_if_longer()
 }

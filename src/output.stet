@@ -68,6 +68,23 @@ pub unique type Output {
 // Opens the file to append after `kept`, which is empty for a new job. Whatever follows that part
 // was written after the last checkpoint, so it's cut off, and the join will write it again.
 pub fn open(path: Path, kept: Prefix) -> Output {
+  claim if succeeds { result.written == kept and result.appended.is_empty() }
+
+  // The file is cut to exactly that part, and isn't touched until that part has passed its check.
+  claim if succeeds {
+    result.file.name == path.display() and any io.File.resize(file, size) returned _ {
+      file.name == path.display() and size == kept.size
+    }
+  }
+
+  claim before io.File.resize(_, size) { size == kept.size }
+  claim before io.open_to_write(_, _, _) { kept.size == 0 or starts_with(path, kept) returned true }
+
+  // Only a new file gets a header.
+  claim if succeeds {
+    csv.Writer.write_header.calls.size == if kept.size == 0 { 1 } else { 0 }
+  }
+
   is_new = kept.size == 0
   if not is_new and not starts_with(path, kept) { fail OutputChanged { file: path.display() } }
   file = io.open_to_write(path)
