@@ -25,12 +25,28 @@ fn partial_path(folder: Path) -> Path { "{folder}/matches.csv.partial" }
 fn finished_path(folder: Path) -> Path { "{folder}/matches.csv" }
 
 fn load(folder: Path) -> Checkpoint? {
+  // It's what the file holds, and none only if there's no file.
+  claim if succeeds {
+    match result {
+      some(_) => any io.read(path, _) returned saved {
+        path == checkpoint_path(folder) and result == checkpoint.decode(saved)
+      }
+      none => io.read(checkpoint_path(folder)) failed io.Error { reason: :missing, .. }
+    }
+  }
+
   path = checkpoint_path(folder)
   saved = io.read(path) catch io.Error { reason: :missing, .. } { return none }
   checkpoint.decode(saved) else fail CheckpointLost { file: path.display() }
 }
 
 fn save(folder: Path, progress: Checkpoint) {
+  // One durable save writes a file that reads back as this checkpoint.
+  claim if succeeds { io.save returned _ }
+  claim before io.save(path, saved, is_durable) {
+    path == checkpoint_path(folder) and checkpoint.decode(saved) == progress and is_durable
+  }
+
   io.save(checkpoint_path(folder), checkpoint.encode(progress))
 }
 
@@ -39,6 +55,20 @@ pub data State { is_finished: Bool, progress: Checkpoint }
 // This needs no lock. It looks for the finished file first, since the checkpoint never changes once
 // that's there.
 pub fn state(folder: Path) -> State {
+  claim never uses files except [files.read]
+
+  // The progress is the saved checkpoint. It's the beginning only if there's none.
+  claim if succeeds {
+    last load(read_from) returned saved
+      and read_from == folder
+      and result.progress == (saved else checkpoint.beginning())
+  }
+
+  // A job is only called finished once its whole output has been checked against that.
+  claim if succeeds and result.is_finished {
+    output.verify(finished_path(folder), result.progress.output) returned _
+  }
+
   if not io.exists(folder) { fail io.error(folder, :missing) }
   if not io.exists(finished_path(folder)) {
     return State { is_finished: false, progress: load(folder) else checkpoint.beginning() }
@@ -51,6 +81,18 @@ pub fn state(folder: Path) -> State {
 
 // Runs the job to its end, from wherever it has got to. It's safe to call again after any failure.
 pub fn run(positions: Path, assignments: Path, folder: Path, interval: Interval) -> Counts {
+  claim never uses files except [
+    files.read,
+    io.make_folders,
+    io.lock,
+    io.sync,
+    output.open,
+    output.Output.flush,
+    output.Output.sync,
+    save,
+    io.rename_new,
+  ]
+
   // Both places, the joiner, the counts and the output are restored from the same checkpoint.
   claim before merge.open(positions_path, assignments_path, from) {
     positions_path == positions
@@ -74,8 +116,35 @@ pub fn run(positions: Path, assignments: Path, folder: Path, interval: Interval)
       and after output.Output.append returned _ { output.Output.sync returned _ }
   }
 
-  // The output gets its final name only after a save, with both inputs at their ends.
-  claim before io.rename_new(_, _, _) { last save returned _ and last Merge.is_done returned true }
+  // Nothing is saved that was read from an input that's seen to have changed meanwhile.
+  claim before save(_, _) {
+    after Merge.run_batch returned _ { Merge.fail_if_edited returned _ }
+  }
+
+  // The job is locked before its checkpoint is read, and the checkpoint is durable by then.
+  claim before state(_) {
+    io.lock returned _ and after io.lock returned _ { io.sync(folder) returned _ }
+  }
+
+  // The output gets its final name only after a save that has both inputs at their ends.
+  claim before io.rename_new(from, to, is_durable) {
+    from == partial_path(folder)
+      and to == finished_path(folder)
+      and is_durable
+      and last Merge.run_batch(merging, _, _) returned _
+      and merging.is_done()
+      and last save(_, progress) returned _
+      and merging.is_at(progress)
+  }
+
+  // It only succeeds if the job is finished, and then it gives the counts that were saved.
+  claim if succeeds {
+    (io.rename_new returned _ and last save(_, progress) returned _ and result == progress.counts)
+      or (last state returned found
+        and found.is_finished
+        and result == found.progress.counts
+        and Merge.fail_if_longer returned _)
+  }
 
   for path in [positions, assignments] {
     if io.is_same_file(path, partial_path(folder)) { fail InputIsOutput { file: path.display() } }

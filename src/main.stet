@@ -6,6 +6,9 @@ import ./input { BadLine, InputChanged }
 import ./job { Busy, CheckpointLost, InputIsOutput }
 import ./output { OutputChanged }
 
+// The claims on job.run cover every change that the program makes to a file.
+claim never uses files except [files.read, job.run]
+
 // Matches each collar position to the paddock assignment that was in force at the time.
 data Options { command: Command }
 

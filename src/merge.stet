@@ -66,6 +66,10 @@ pub fn Merge.is_done(self) -> Bool {
 }
 
 pub fn Merge.fail_if_edited(self) {
+  claim if succeeds {
+    Input<Position>.fail_if_edited returned _ and Input<Assignment>.fail_if_edited returned _
+  }
+
   @positions.fail_if_edited()
   @assignments.fail_if_edited()
 }
