@@ -26,6 +26,8 @@ pub fn open(positions: Path, assignments: Path, from: Checkpoint) -> Merge {
     result.joiner == from.joiner and result.counts == from.counts
   }
 
+  claim if succeeds and from == checkpoint.beginning() { result.can_take_both() }
+
   // Both places are restored. A new job has none, and starts after the headers.
   claim if succeeds and from.positions.size > 0 { result.positions.taken == from.positions }
   claim if succeeds and from.assignments.size > 0 { result.assignments.taken == from.assignments }
@@ -93,9 +95,49 @@ pub fn Merge.run_batch(edit self, edit out: Output, interval: Int) {
   }
 }
 
+// An assignment goes before any position that it could apply to, and after all that sort before it.
+spec fn Merge.waiting_assignment_is_first(self) -> Bool {
+  assignment = @assignments.next else return false
+  position = @positions.next else return true
+  (assignment.collar, assignment.start) <= (position.collar, position.time)
+}
+
+// The joiner hasn't gone past either of the waiting records.
+spec fn Merge.can_take_both(self) -> Bool {
+  not (@positions.next is some(position) and @joiner.has_passed(position.key()))
+    and not (@assignments.next is some(assignment) and @joiner.has_passed(assignment.key()))
+}
+
+// In each file, the record that waits doesn't sort before the one that waited earlier.
+spec fn Merge.is_sorted_since(self, earlier: Merge) -> Bool {
+  not (@positions.next is some(now)
+      and earlier.positions.next is some(was)
+      and (now.collar, now.time) < (was.collar, was.time))
+    and not (@assignments.next is some(now)
+      and earlier.assignments.next is some(was)
+      and (now.collar, now.start) < (was.collar, was.start))
+}
+
 // Takes one record, from whichever input has the earlier one.
 fn Merge.step(edit self, edit out: Output) {
   require not @is_done()
+
+  // It takes just the earlier of the two waiting records, and the other one goes on waiting.
+  claim if succeeds {
+    if (old self).waiting_assignment_is_first() {
+      old @assignments.next is some(assignment)
+        and @assignments.records == old @assignments.records + [assignment]
+        and identical(@positions, old @positions)
+    } else {
+      old @positions.next is some(position)
+        and @positions.records == old @positions.records + [position]
+        and identical(@assignments, old @assignments)
+    }
+  }
+
+  // Sorted files are never refused as out of order.
+  claim if (old self).can_take_both() { Joiner.add never failed and Joiner.locate never failed }
+  claim if succeeds and @is_sorted_since(old self) { @can_take_both() }
 
   // A position is taken if and only if one record is appended, and it's that position's.
   claim if succeeds {

@@ -33,6 +33,10 @@ pub fn Position.key(self) -> Key { Key { collar: @collar, time: @time, kind: :po
 // An assignment is in force from the instant that it starts, so it goes before a position that has
 // the same time.
 pub fn Key.is_before(self, other: Key) -> Bool {
+  // Keys sort by the collar's bytes, then by time, and then with assignments first.
+  claim result
+    == ((@collar, @time, @kind is :position) < (other.collar, other.time, other.kind is :position))
+
   if @collar != other.collar { return @collar < other.collar }
   if @time != other.time { return @time < other.time }
   @kind is :assignment and other.kind is :position
