@@ -2,6 +2,7 @@
 // restored without the rest.
 import bytes { Bytes }
 import crc
+import ./history { History }
 import ./joiner { Joiner }
 import ./prefix { Prefix }
 
@@ -22,8 +23,14 @@ pub data Checkpoint {
 
 pub Checkpoint is Bytes { is_saved = true }
 
+// The job was right up to here, and this checkpoint has all that's needed to keep it right.
+pub spec fn Checkpoint.sums_up(self, past: History) -> Bool { past.leads_to(@joiner, @counts) }
+
 // Where a new job starts.
 pub fn beginning() -> Checkpoint {
+  claim result.sums_up(History {})
+  claim result.positions.size == 0 and result.assignments.size == 0 and result.output == Prefix {}
+
   Checkpoint {
     positions: Prefix {},
     assignments: Prefix {},

@@ -5,6 +5,7 @@
 // output gets its final name after the last checkpoint, and that rename is what finishes the job.
 import io
 import ./checkpoint { Checkpoint, Counts }
+import ./history { History }
 import ./merge { Merge }
 import ./output
 
@@ -116,6 +117,16 @@ pub fn run(positions: Path, assignments: Path, folder: Path, interval: Interval)
       and after output.Output.append returned _ { output.Output.sync returned _ }
   }
 
+  // If the job was right at the checkpoint that this run began from, it's right at each one that
+  // this run saves. A new job is right, so that holds after any number of stops.
+  claim before save(_, progress) {
+    last state returned found
+      and last Merge.run_batch(merging, out, _) returned _
+      and every past: History {
+        if found.progress.sums_up(past) { progress.sums_up(past.then(merging.history(out))) }
+      }
+  }
+
   // Nothing is saved that was read from an input that's seen to have changed meanwhile.
   claim before save(_, _) {
     after Merge.run_batch returned _ { Merge.fail_if_edited returned _ }
@@ -165,6 +176,10 @@ pub fn run(positions: Path, assignments: Path, folder: Path, interval: Interval)
   var merging = merge.open(positions, assignments, from)
   var out = output.open(partial_path(folder), from.output)
   loop {
+    invariant every past: History {
+      if from.sums_up(past) { merging.carries_on(past, out) }
+    }
+
     merging.run_batch(edit out, interval)
     merging.fail_if_edited()
     synced = out.sync()

@@ -2,6 +2,7 @@
 // remembers only the assignments that a later position could still match.
 import bytes { Bytes }
 import time { Timestamp }
+import ./history { History }
 import ./records { Assignment, Key, Kind, Position }
 import ./matching { is_in_force, right_match }
 
@@ -47,6 +48,11 @@ spec fn Joiner.has_reached(self, assignment: Assignment) -> Bool {
   @reached is some(reached) and not reached.key().is_before(assignment.key())
 }
 
+// It has gone as far as this position, so it refuses any assignment that was in force for it.
+pub spec fn Joiner.has_located(self, position: Position) -> Bool {
+  @reached is some(reached) and not reached.key().is_before(position.key())
+}
+
 spec fn topmost_in_force(held: [Assignment], collar: Str, time: Timestamp) -> Assignment? {
   top = held.last() else return none
   if is_in_force(top, collar, time) {
@@ -77,8 +83,10 @@ pub fn Joiner.add(edit self, take assignment: Assignment) {
     if succeeds { @has_passed(key) == key.is_before((old assignment).key()) }
   }
 
-  claim every history: List<Assignment> {
-    if succeeds and (old self).stands_for(history) { @stands_for(history + [old assignment]) }
+  claim every past: History {
+    if succeeds and (old self).stands_for(past.assignments) {
+      @stands_for(past.assignments + [old assignment])
+    }
   }
 
   @move_to(assignment.key())
@@ -86,9 +94,9 @@ pub fn Joiner.add(edit self, take assignment: Assignment) {
   // One that doesn't outlast the new assignment can never win again.
   while @held.last() is some(top)
       and (top.collar != assignment.collar or top.expiry <= assignment.expiry) {
-    invariant every history: List<Assignment> {
-      if (old self).stands_for(history) {
-        @answers_like(@held + [assignment], history + [assignment])
+    invariant every past: History {
+      if (old self).stands_for(past.assignments) {
+        @answers_like(@held + [assignment], past.assignments + [assignment])
       }
     }
 
@@ -106,9 +114,10 @@ pub fn Joiner.locate(edit self, position: Position) -> Assignment? {
     if succeeds { @has_passed(key) == key.is_before(position.key()) }
   }
 
-  claim every history: List<Assignment> {
-    if succeeds and (old self).stands_for(history) {
-      result == right_match(history, position.collar, position.time) and @stands_for(history)
+  claim every past: History {
+    if succeeds and (old self).stands_for(past.assignments) {
+      result == right_match(past.assignments, position.collar, position.time)
+        and @stands_for(past.assignments)
     }
   }
 
@@ -120,6 +129,11 @@ pub fn Joiner.locate(edit self, position: Position) -> Assignment? {
   @move_to(position.key())
   while @held.last() is some(top)
       and (top.collar != position.collar or top.expiry <= position.time) {
+    // What's dropped has lapsed for every position that can still come.
+    invariant every past: History {
+      if (old self).stands_for(past.assignments) { @stands_for(past.assignments) }
+    }
+
     _ = @held.pop()
   }
 

@@ -1,13 +1,17 @@
 // The collars command, which drives the engine in job.stet.
 import cli
+import csv
 import io
 import system
 import ./input { BadLine, InputChanged }
 import ./job { Busy, CheckpointLost, InputIsOutput }
-import ./output { OutputChanged }
+import ./output { Output, OutputChanged }
 
 // The claims on job.run cover every change that the program makes to a file.
 claim never uses files except [files.read, job.run]
+
+// And those on Output.append cover every record that it writes.
+claim never uses csv.Writer.write_record except [Output.append]
 
 // Matches each collar position to the paddock assignment that was in force at the time.
 data Options { command: Command }

@@ -1,5 +1,6 @@
 // Feeds both inputs to the joiner in the order of their keys, and its answers to the output.
 import ./checkpoint { Checkpoint, Counts }
+import ./history { History }
 import ./input { Input }
 import ./joiner { Joiner, OutOfOrder }
 import ./output { Output }
@@ -19,6 +20,20 @@ pub spec fn Merge.is_at(self, progress: Checkpoint) -> Bool {
     and progress.assignments == @assignments.taken
     and progress.joiner == @joiner
     and progress.counts == @counts
+}
+
+// What this run has taken and written so far.
+pub spec fn Merge.history(self, out: Output) -> History {
+  History {
+    positions: @positions.records,
+    assignments: @assignments.records,
+    records: out.appended,
+  }
+}
+
+// Earlier runs did `past`, and the job is still right with what this one has added.
+pub spec fn Merge.carries_on(self, past: History, out: Output) -> Bool {
+  past.then(@history(out)).leads_to(@joiner, @counts)
 }
 
 pub fn open(positions: Path, assignments: Path, from: Checkpoint) -> Merge {
@@ -88,6 +103,10 @@ pub fn Merge.fail_if_longer(self) {
 // joiner holds, so a batch is at least a tenth as long as that list. Otherwise saving a very deep
 // one could cost far more than joining.
 pub fn Merge.run_batch(edit self, edit out: Output, interval: Int) {
+  claim every past: History {
+    if succeeds and (old self).carries_on(past, old out) { @carries_on(past, out) }
+  }
+
   batch_size = max(interval, @joiner.held_count() / 10)
   for _ in 0..batch_size {
     if @is_done() { break }
@@ -121,6 +140,11 @@ spec fn Merge.is_sorted_since(self, earlier: Merge) -> Bool {
 // Takes one record, from whichever input has the earlier one.
 fn Merge.step(edit self, edit out: Output) {
   require not @is_done()
+
+  // Every assignment that's taken reaches the joiner, and every position gets its right record.
+  claim every past: History {
+    if succeeds and (old self).carries_on(past, old out) { @carries_on(past, out) }
+  }
 
   // It takes just the earlier of the two waiting records, and the other one goes on waiting.
   claim if succeeds {

@@ -61,9 +61,7 @@ pub unique type Output {
   // Every record that this run has given to the CSV writer.
   pub readonly appended: ProofOnly<List<Record>> = proof_only([]),
 }
-  claim every method except [append] {
-    @appended == old @appended and csv.Writer.write_record never called
-  }
+  claim every method except [append] { @appended == old @appended }
 
 // Opens the file to append after `kept`, which is empty for a new job. Whatever follows that part
 // was written after the last checkpoint, so it's cut off, and the join will write it again.
