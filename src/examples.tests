@@ -1,5 +1,6 @@
 // Small records for tests, and a slow, plain join to compare with.
 import time { Timestamp }
+import ./checkpoint { Counts }
 import ./records { Assignment, Position }
 
 // There are few collars and times, so that generated records often overlap and tie.
@@ -48,3 +49,73 @@ pub fn plain_match(assignments: [Assignment], wanted: Position) -> Assignment? {
   latest_start = try in_force.map(each_one => each_one.start).max()
   in_force.last_where(each_one => each_one.start == latest_start)
 }
+
+// Quotes a cell only if CSV needs that.
+fn cell(text: Str) -> Text {
+  if text.has(',') or text.has('"') { "\"" + text.replace("\"", "\"\"") + "\"" } else { text }
+}
+
+pub fn positions_file(all: [Position]) -> Text {
+  lines = all.map(it => "{cell(it.collar)},{it.time},{it.latitude},{it.longitude}\n")
+  "collar,time,latitude,longitude\n" + lines.join("")
+}
+
+pub fn assignments_file(all: [Assignment]) -> Text {
+  lines = all.map(it => "{cell(it.collar)},{it.start},{it.expiry},{cell(it.paddock)}\n")
+  "collar,start,expiry,paddock\n" + lines.join("")
+}
+
+pub fn plain_output(all_positions: [Position], all_assignments: [Assignment]) -> Text {
+  var text = "collar,time,latitude,longitude,status,paddock,start,expiry\n"
+  for wanted in all_positions {
+    text.add("{cell(wanted.collar)},{wanted.time},{wanted.latitude},{wanted.longitude},")
+    text.add(match plain_match(all_assignments, wanted) {
+      some(found) => "assigned,{cell(found.paddock)},{found.start},{found.expiry}\n"
+      none => "unassigned,,,\n"
+    })
+  }
+
+  text
+}
+
+// Counts the records in an output, or in its first lines.
+pub fn counts_in(output: [u8]) -> Counts {
+  lines = output.split('\n').list()
+  Counts {
+    assigned: lines.count(line => line.contains(",assigned,")),
+    unassigned: lines.count(line => line.contains(",unassigned,")),
+  }
+}
+
+// These change the place of each record in its file, and mustn't change the output.
+pub data Layout { has_mark: Bool, has_cr: Bool, has_blank_lines: Bool, has_last_ending: Bool }
+
+fn Layout.apply(self, file: Str) -> Text {
+  ending = (if @has_cr { "\r\n" } else { "\n" }).repeat(if @has_blank_lines { 2 } else { 1 })
+  mark = if @has_mark { "\u{feff}" } else { "" }
+  mark + file.lines().join(ending) + if @has_last_ending { ending } else { "" }
+}
+
+// Both inputs of a drawn job. They're short, since a test stops and resumes them many times.
+pub data Herd { stays: Few<Stay>, reports: Few<Report>, layout: Layout }
+
+type Few<T> = List<T> where it.size <= 12
+
+// Each has its own latitude, so that a test can tell if two at the same time were swapped.
+fn Herd.positions(self) -> List<Position> {
+  all = sorted_positions(@reports)
+  List.filled_by(all.size, i => Position { ..all[i], latitude: "{i}.50" })
+}
+
+// Some paddocks need quotes, and some have characters of several bytes.
+fn Herd.assignments(self) -> List<Assignment> {
+  all = sorted_assignments(@stays)
+  names = ["North", "Yard, \"east\"", " Pōhatu "]
+  List.filled_by(all.size, i => Assignment { ..all[i], paddock: "{names[i % names.size]}{i}" })
+}
+
+pub fn Herd.positions_file(self) -> Text { @layout.apply(positions_file(@positions())) }
+
+pub fn Herd.assignments_file(self) -> Text { @layout.apply(assignments_file(@assignments())) }
+
+pub fn Herd.plain_output(self) -> Text { plain_output(@positions(), @assignments()) }

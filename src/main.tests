@@ -3,9 +3,8 @@ import server/scenarios {
   CommandResult, check_concurrent, power_loss, remove_file, read_file, read_file_bytes, run_command,
   start_command, write_file,
 }
-import ./checkpoint
-import ./examples { Report, Stay }
-import ./records { Assignment, Position }
+import ./checkpoint { Checkpoint }
+import ./examples { Herd, Report, Stay, assignments_file, plain_output, positions_file }
 
 const join = "join --positions p.csv --assignments a.csv --job job"
 
@@ -64,29 +63,6 @@ fn expect_stops(command: Str, exit_code: Int, message: Str) {
 
 test "joins two files" with scenarios { with_tool(() => expect_finishes(join)) }
 
-fn positions_file(all: [Position]) -> Text {
-  lines = all.map(it => "{it.collar},{it.time},{it.latitude},{it.longitude}\n")
-  "collar,time,latitude,longitude\n" + lines.join("")
-}
-
-fn assignments_file(all: [Assignment]) -> Text {
-  lines = all.map(it => "{it.collar},{it.start},{it.expiry},{it.paddock}\n")
-  "collar,start,expiry,paddock\n" + lines.join("")
-}
-
-fn plain_output(all_positions: [Position], all_assignments: [Assignment]) -> Text {
-  var text = "collar,time,latitude,longitude,status,paddock,start,expiry\n"
-  for position in all_positions {
-    text.add("{position.collar},{position.time},{position.latitude},{position.longitude},")
-    text.add(match examples.plain_match(all_assignments, position) {
-      some(found) => "assigned,{found.paddock},{found.start},{found.expiry}\n"
-      none => "unassigned,,,\n"
-    })
-  }
-
-  text
-}
-
 test "matches a plain join" (stays: List<Stay>, reports: List<Report>) with scenarios {
   all_positions = examples.sorted_positions(reports)
   all_assignments = examples.sorted_assignments(stays)
@@ -121,15 +97,19 @@ test "a missing file or option is reported" with scenarios {
   })
 }
 
+fn saved_progress() -> Checkpoint {
+  saved = read_file_bytes("job/checkpoint") else return checkpoint.beginning()
+  checkpoint.decode(saved) else panic("the checkpoint is damaged")
+}
+
 // Whatever has happened, the checkpoint is whole, and the output has what it counts.
-fn expect_consistent() {
-  expect read_file("job/matches.csv") is none or read_file("job/matches.csv") == matches
-  if read_file_bytes("job/checkpoint") is some(saved) {
-    kept = (checkpoint.decode(saved) else panic("the checkpoint is damaged")).output.size
-    found =
-      read_file_bytes("job/matches.csv") else read_file_bytes("job/matches.csv.partial") else []
-    expect found.starts_with(matches.bytes[..kept])
-  }
+fn expect_consistent(whole: Str) {
+  expect read_file("job/matches.csv") is none or read_file("job/matches.csv") == whole
+  progress = saved_progress()
+  kept = whole.bytes[..progress.output.size]
+  found = read_file_bytes("job/matches.csv") else read_file_bytes("job/matches.csv.partial") else []
+  expect found.starts_with(kept)
+  expect progress.counts == examples.counts_in(kept)
 }
 
 test "whatever fails, running it again gives the same file" with scenarios {
@@ -144,11 +124,40 @@ test "whatever fails, running it again gives the same file" with scenarios {
       }
     })
 
-    expect_consistent()
+    expect_consistent(matches)
     expect_finishes(command)
     power_loss()
     expect read_file("job/matches.csv") == matches
     expect_finishes(command)
+  })
+}
+
+// Runs the job to its end, and expects its output to outlast a power cut.
+fn expect_joins_to(whole: Str, command: Str) {
+  stdout = "finished: {examples.counts_in(whole).summary()}\n"
+  expect run_command(command) == CommandResult { stdout }
+  power_loss()
+  expect read_file("job/matches.csv") == whole
+}
+
+type SmallInterval = Int where 1 <= it <= 5
+
+test "whatever fails, drawn inputs give the plain join" (herd: Herd, intervals: [SmallInterval; 3])
+    with scenarios {
+  set_time_limit(120s)
+  commands = intervals.map(interval => "{join} --save-every {interval}")
+  whole = herd.plain_output()
+  with_tool(() => {
+    write_file("p.csv", herd.positions_file())
+    write_file("a.csv", herd.assignments_file())
+    simulate(() => {
+      for command in commands[..2] {
+        if run_command(command).exit_code == 0 { break }
+      }
+    })
+
+    expect_consistent(whole)
+    expect_joins_to(whole, commands[2])
   })
 }
 

@@ -1,0 +1,41 @@
+import io
+import system { FakeDisk }
+import ./examples { Herd }
+import ./output
+
+with Fs, Disk, FileInfo, FileControl = FakeDisk.new()
+
+// Resumes from `saved`, takes one record, and returns the new checkpoint. The run then gets further
+// ahead, as one does that's killed before its next save.
+fn one_run(saved: [u8], unsaved_steps: Int) -> (List<u8>, Bool) {
+  from = checkpoint.decode(saved) else panic("the checkpoint is damaged")
+  var merging = open("p.csv", "a.csv", from), out = output.open("out.csv", from.output)
+  merging.run_batch(edit out, 1)
+  progress = merging.checkpoint(out.sync())
+  is_done = merging.is_done()
+  for _ in 0..unsaved_steps { merging.run_batch(edit out, 1) }
+  _ = out.sync()
+  (checkpoint.encode(progress), is_done)
+}
+
+type UnsavedSteps = Int where 0 <= it <= 3
+
+test "a join that's stopped after every record gives the plain join" (
+  herd: Herd,
+  unsaved_steps: UnsavedSteps,
+) {
+  io.save("p.csv", herd.positions_file())
+  io.save("a.csv", herd.assignments_file())
+  var saved = checkpoint.encode(checkpoint.beginning())
+
+  // Each run takes exactly one record, so none is taken twice or skipped.
+  runs = max(herd.stays.size + herd.reports.size, 1)
+  for run in 1..=runs {
+    (next, is_done) = one_run(saved, unsaved_steps)
+    expect is_done == (run == runs)
+    saved = next
+  }
+
+  expect io.read_text("out.csv") == herd.plain_output()
+  expect checkpoint.decode(saved)?.counts == examples.counts_in(herd.plain_output())
+}
