@@ -112,18 +112,16 @@ fn expect_consistent(whole: Str) {
   expect progress.counts == examples.counts_in(kept)
 }
 
+// The second run is the recovery, which may fail too.
+fn run_with_faults(first: Str, recovery: Str) {
+  simulate(() => if run_command(first).exit_code != 0 { _ = run_command(recovery) })
+}
+
 test "whatever fails, running it again gives the same file" with scenarios {
   set_time_limit(120s)
   command = "{join} --save-every {each(1, 4)}"
   with_tool(() => {
-    simulate(() => {
-      // The second run is the recovery, which may fail too.
-      for _ in 0..2 {
-        exit_code = run_command(command).exit_code
-        if exit_code == 0 { break }
-      }
-    })
-
+    run_with_faults(command, command)
     expect_consistent(matches)
     expect_finishes(command)
     power_loss()
@@ -150,14 +148,45 @@ test "whatever fails, drawn inputs give the plain join" (herd: Herd, intervals: 
   with_tool(() => {
     write_file("p.csv", herd.positions_file())
     write_file("a.csv", herd.assignments_file())
-    simulate(() => {
-      for command in commands[..2] {
-        if run_command(command).exit_code == 0 { break }
-      }
-    })
-
+    run_with_faults(commands[0], commands[1])
     expect_consistent(whole)
     expect_joins_to(whole, commands[2])
+  })
+}
+
+// Each record is over 64 KiB, so the output is flushed at every fourth. With checkpoints after the
+// sixth and the twelfth, that's once before the first checkpoint, and once between the two.
+const join_long_records = "{join} --save-every 7"
+
+// Returns the output that they should give.
+fn write_long_records(last_line: Str = "") -> Text {
+  all_assignments = [examples.assignment("C1", 0, 100, "North".repeat(13_200))]
+  all_positions = List.filled_by(12, minute => examples.position("C1", minute))
+  write_file("p.csv", positions_file(all_positions) + last_line)
+  write_file("a.csv", assignments_file(all_assignments))
+  plain_output(all_positions, all_assignments)
+}
+
+test "records that were flushed after the last checkpoint aren't repeated" with scenarios {
+  with_tool(() => {
+    whole = write_long_records("bad\n")
+    expect run_command(join_long_records).exit_code == 1
+    expect saved_progress().counts.assigned == 6
+    expect examples.counts_in(partial_output()).assigned == 10
+    expect_consistent(whole)
+
+    _ = write_long_records()
+    expect_joins_to(whole, join_long_records)
+  })
+}
+
+test "whatever fails, an output that's flushed between checkpoints is the same" with scenarios {
+  set_time_limit(120s)
+  with_tool(() => {
+    whole = write_long_records()
+    run_with_faults(join_long_records, join_long_records)
+    expect_consistent(whole)
+    expect_joins_to(whole, join_long_records)
   })
 }
 

@@ -47,6 +47,13 @@ def saved_positions(job):
     return int(subprocess.check_output([PROGRAM, "status", "--job", job]).split()[1])
 
 
+def size(path):
+    try:
+        return os.path.getsize(path)
+    except FileNotFoundError:
+        return 0
+
+
 def output(job):
     with open(f"{job}/matches.csv", newline="") as file:
         return file.read()
@@ -77,3 +84,25 @@ assert kills > 0, "the join ended before it could be killed"
 subprocess.run(join("killed", 10_000), check=True)
 assert output("killed") == expected, "the resumed output differs"
 print(f"killed {kills} times, the last at position {saved}")
+
+# These checkpoints are far apart, so the output is flushed many times between two of them. Each kill
+# waits until it has grown past the next seventh of its length.
+partial, kills_ahead = "flushed/matches.csv.partial", 0
+for sevenths in range(1, 7):
+    process = subprocess.Popen(join("flushed", 50_000))
+    try:
+        while process.poll() is None and size(partial) < len(expected) * sevenths // 7:
+            pass
+    finally:
+        process.kill()
+    assert process.wait() in (-9, 0), "a resumed run failed"
+    if os.path.exists(partial):
+        with open(partial, newline="") as file:
+            written = file.read()
+        assert expected.startswith(written), "the unfinished output differs"
+        kills_ahead += written.count("\n") - 1 > saved_positions("flushed")
+
+assert kills_ahead > 0, "no kill left records that came after the checkpoint"
+subprocess.run(join("flushed", 50_000), check=True)
+assert output("flushed") == expected, "the resumed output differs"
+print(f"killed {kills_ahead} times with the output ahead of the checkpoint")
