@@ -32,6 +32,8 @@
 - The assignments are read to their end, so a bad line stops the join even if no position needs it.
 - Inputs have to be regular files, and can't be the job's own unfinished output. One that's written
   to while the join runs stops it with exit code 2.
+- The whole output is read back before it gets its final name. If another program has changed it, the
+  join stops with exit code 3.
 - Between runs, an unfinished job's inputs may be moved, and may be edited after the saved place. A
   new record that sorts before one that was already joined is refused as out of order.
 - Running a finished job again checks its files and changes nothing. If an input has gained records,

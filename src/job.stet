@@ -137,7 +137,8 @@ pub fn run(positions: Path, assignments: Path, folder: Path, interval: Interval)
     io.lock returned _ and after io.lock returned _ { io.sync(folder) returned _ }
   }
 
-  // The output gets its final name only after a save that has both inputs at their ends.
+  // The output gets its final name only after a save that has both inputs at their ends, and once
+  // the whole file has been checked against that checkpoint.
   claim before io.rename_new(from, to, is_durable) {
     from == partial_path(folder)
       and to == finished_path(folder)
@@ -146,6 +147,7 @@ pub fn run(positions: Path, assignments: Path, folder: Path, interval: Interval)
       and merging.is_done()
       and last save(_, progress) returned _
       and merging.is_at(progress)
+      and output.verify(from, progress.output) returned _
   }
 
   // It only succeeds if the job is finished, and then it gives the counts that were saved.
@@ -187,6 +189,8 @@ pub fn run(positions: Path, assignments: Path, folder: Path, interval: Interval)
     if merging.is_done() { break }
   }
 
+  // The lock doesn't stop another program from writing to the output while the join runs.
+  output.verify(partial_path(folder), out.written)
   io.rename_new(partial_path(folder), finished_path(folder))
   merging.counts
 }

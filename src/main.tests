@@ -3,7 +3,8 @@ import server/scenarios {
   CommandResult, check_concurrent, power_loss, remove_file, read_file, read_file_bytes, run_command,
   start_command, write_file,
 }
-import ./checkpoint { Checkpoint }
+import sim
+import ./checkpoint { Checkpoint, Counts }
 import ./examples { Herd, Report, Stay, assignments_file, plain_output, positions_file }
 
 const join = "join --positions p.csv --assignments a.csv --job job"
@@ -289,6 +290,33 @@ test "a finished output that was edited isn't called finished" with scenarios {
     expect_finishes(join)
     write_file("job/matches.csv", each(matches.replace("Hill", "Hull"), matches + "more\n"))
     expect_cannot_resume("job/matches.csv isn't the file that this job wrote")
+  })
+}
+
+// Runs a join, and calls `meddle` partway through, once the first record has been saved.
+fn join_while(meddle: fn()) -> CommandResult {
+  operation = 55  // If the join's file operations change, the expect below says to change this.
+  (result, _) = sim.pause_at_file_operation(
+    operation,
+    1m,
+    () => run_command("{join} --save-every 1"),
+    _ => {
+      expect saved_progress().counts == Counts { unassigned: 1 }
+      meddle()
+    },
+  )
+
+  result
+}
+
+test "an output that's damaged while the join runs never gets its final name" with scenarios {
+  name = "job/matches.csv.partial"
+  damaged = each("", matches.replace("-43.51", "-43.59"), matches + "more\n")
+  with_tool(() => {
+    reason = "{name} isn't the file that this job wrote. To start over, use a new job folder"
+    expect join_while(() => write_file(name, damaged))
+      == CommandResult { exit_code: 3, stderr: "collars: {reason}\n" }
+    expect read_file("job/matches.csv") is none
   })
 }
 

@@ -100,6 +100,11 @@ pub fn open(path: Path, kept: Prefix) -> Output {
 
 // Fails unless the file is exactly `whole`.
 pub fn verify(path: Path, whole: Prefix) {
+  claim if succeeds {
+    starts_with(path, whole) returned true
+      and any io.stat(asked) returned found { asked == path and found?.size == whole.size }
+  }
+
   if io.stat(path)?.size != whole.size or not starts_with(path, whole) {
     fail OutputChanged { file: path.display() }
   }
