@@ -26,7 +26,8 @@
 - Collars and paddocks can't be empty, and are taken exactly as written, with their case and spaces.
   The output doesn't escape a name that a spreadsheet would take for a formula.
 - A latitude is a number from -90 to 90, and a longitude from -180 to 180. Both are copied as written.
-- Times are compared to the nanosecond, and further digits are dropped.
+- Times are compared to the nanosecond, and further digits are dropped. A leap second counts as the
+  first second of the next minute.
 - Every assignment needs an expiry. One that's before the start is a bad line, and one that equals
   the start is never in force.
 - The assignments are read to their end, so a bad line stops the join even if no position needs it.

@@ -47,6 +47,9 @@ test "a bad position is refused with its line" {
     ("A,2027-02-30T00:00:00Z,1,2", not_a_time),
     ("A,2027-01-01T00:00:00,1,2", not_a_time),
     ("A,2027-01-01T00:00:00Z,90.1,2", "latitude: must be a number from -90 to 90"),
+    ("A,2027-01-01T00:00:00Z,-90.1,2", "latitude: must be a number from -90 to 90"),
+    ("A,2027-01-01T00:00:00Z,1,180.1", "longitude: must be a number from -180 to 180"),
+    ("A,2027-01-01T00:00:00Z,1,2\rB,2027-01-01T00:00:00Z,1,2", "a CR isn't followed by an LF"),
     ("A,2027-01-01T00:00:00Z,1,NaN", "longitude: must be a number from -180 to 180"),
     ("A,2027-01-01T00:00:00Z,1", "a row has a different number of cells than the header"),
     ("\"A,2027-01-01T00:00:00Z,1,2\nB\",2027-01-01T00:00:00Z,1,2", "a quote isn't closed"),
@@ -60,6 +63,10 @@ test "a bad position is refused with its line" {
 test "a bad assignment is refused with its line" {
   backward = "A,2027-01-02T00:00:00Z,2027-01-01T00:00:00Z,North"
   expect refusal<Assignment>(assignment_header + backward) == "2: the expiry is before the start"
+  no_expiry = "A,2027-01-01T00:00:00Z,,North"
+  no_paddock = "A,2027-01-01T00:00:00Z,2027-01-02T00:00:00Z,"
+  expect refusal<Assignment>(assignment_header + no_expiry).starts_with("2: expiry: ")
+  expect refusal<Assignment>(assignment_header + no_paddock) == "2: paddock: can't be empty"
   expect refusal<Assignment>(concat([assignment_header, [0xff]])) == "2: the data isn't valid UTF-8"
 }
 

@@ -75,6 +75,49 @@ test "matches a plain join" (stays: List<Stay>, reports: List<Report>) with scen
   })
 }
 
+// Returns the records that these lines give, without the headers.
+fn records_for(position_lines: [Text], assignment_lines: [Text]) -> List<Text> {
+  write_file("p.csv", "collar,time,latitude,longitude\n" + position_lines.join("\n"))
+  write_file("a.csv", "collar,start,expiry,paddock\n" + assignment_lines.join("\n"))
+  expect run_command(join).exit_code == 0
+  (read_file("job/matches.csv") else "").lines()[1..].map(line => "{line}")
+}
+
+test "names and coordinates are taken exactly as written" with scenarios {
+  (start, expiry) = ("2027-01-01T00:00:00Z", "2027-02-01T00:00:00Z")
+  with_tool(() => {
+    found = records_for(
+      ["C1,{start},-90,180.0", "C1 ,{start},+9e1,-180", "c1,{start},.50,007"],
+      ["C1,{start},{expiry},=North "],
+    )
+    expect found == [
+      "C1,{start},-90,180.0,assigned,=North ,{start},{expiry}",
+      "C1 ,{start},+9e1,-180,unassigned,,,",
+      "c1,{start},.50,007,unassigned,,,",
+    ]
+  })
+}
+
+test "times are compared to the nanosecond, in any year" with scenarios {
+  (first, last) = ("0000-01-01T00:00:00Z", "9999-12-31T23:59:59.999999999Z")
+  (start, expiry) = ("2017-01-01T00:00:00.000000001Z", "2017-01-01T00:00:00.000000002Z")
+  with_tool(() => {
+    found = records_for(
+      [first, "2016-12-31T23:59:60Z", "2017-01-01T00:00:00.0000000019Z", expiry, last].map(
+        time => "A,{time},0,0"
+      ),
+      ["A,{first},{last},Hill", "A,{start},{expiry},Yard"],
+    )
+    expect found == [
+      "A,{first},0,0,assigned,Hill,{first},{last}",
+      "A,2017-01-01T00:00:00Z,0,0,assigned,Hill,{first},{last}",
+      "A,{start},0,0,assigned,Yard,{start},{expiry}",
+      "A,{expiry},0,0,assigned,Hill,{first},{last}",
+      "A,{last},0,0,unassigned,,,",
+    ]
+  })
+}
+
 test "an unsorted position stops the join" with scenarios {
   with_tool(() => {
     write_file("p.csv", positions + "C3,2027-01-04T00:00:00Z,0,0\n")
@@ -95,6 +138,7 @@ test "a missing file or option is reported" with scenarios {
   with_tool(() => {
     expect_stops(join.replace("a.csv", "x"), 2, "x: no such file or folder")
     expect run_command("join --job job").exit_code == 2
+    expect run_command("{join} --save-every 0").exit_code == 2
   })
 }
 
@@ -212,10 +256,47 @@ test "a job goes on once its bad line is mended, and an older assignment still a
   })
 }
 
+test "whatever fails, progress that was saved isn't lost" with scenarios {
+  set_time_limit(120s)
+  command = "{join} --save-every 2"
+  with_tool(() => {
+    stop_partway()
+    earlier = saved_progress()
+    run_with_faults(command, command)
+    power_loss()
+    expect saved_progress().positions.size >= earlier.positions.size
+    expect saved_progress().assignments.size >= earlier.assignments.size
+    expect_consistent(matches)
+    expect_joins_to(matches, command)
+  })
+}
+
+test "an unfinished job's inputs may be moved" with scenarios {
+  with_tool(() => {
+    stop_partway()
+    for (name, contents) in [("p.csv", positions), ("a.csv", assignments)] {
+      write_file("moved-{name}", contents)
+      remove_file(name)
+    }
+
+    expect run_command(status).exit_code == 0
+    expect_finishes("join --positions moved-p.csv --assignments moved-a.csv --job job")
+  })
+}
+
+test "an output with no checkpoint is started again" with scenarios {
+  with_tool(() => {
+    write_file("job/matches.csv.partial", matches.repeat(2))
+    expect_finishes(join)
+  })
+}
+
 test "running a finished job again changes nothing" with scenarios {
   with_tool(() => {
     expect_finishes(join)
+    saved = read_file_bytes("job/checkpoint")
     expect_finishes(join)
+    expect read_file_bytes("job/checkpoint") == saved
     expect read_file("job/matches.csv.partial") is none
   })
 }
@@ -290,6 +371,7 @@ test "a finished output that was edited isn't called finished" with scenarios {
     expect_finishes(join)
     write_file("job/matches.csv", each(matches.replace("Hill", "Hull"), matches + "more\n"))
     expect_cannot_resume("job/matches.csv isn't the file that this job wrote")
+    expect run_command(status).exit_code == 3
   })
 }
 
@@ -317,6 +399,37 @@ test "an output that's damaged while the join runs never gets its final name" wi
     expect join_while(() => write_file(name, damaged))
       == CommandResult { exit_code: 3, stderr: "collars: {reason}\n" }
     expect read_file("job/matches.csv") is none
+  })
+}
+
+test "an input that's written to while the join runs stops it, and no more is saved"
+    with scenarios {
+  (name, longer) = each(("p.csv", positions + "\n"), ("a.csv", assignments + "\n"))
+  with_tool(() => {
+    expect join_while(() => write_file(name, longer)) == CommandResult {
+      exit_code: 2,
+      stderr: "collars: {name}: it has changed since it was read\n",
+    }
+
+    expect read_file("job/matches.csv") is none
+    expect saved_progress().counts == Counts { unassigned: 1 }
+    expect_finishes(join)
+  })
+}
+
+test "a second run is turned away, and doesn't disturb the first" with scenarios {
+  with_tool(() => {
+    expect join_while(() => expect_stops(join, 4, "this job is already running")).exit_code == 0
+    expect read_file("job/matches.csv") == matches
+  })
+}
+
+test "a matches.csv that appears while the join runs isn't replaced" with scenarios {
+  with_tool(() => {
+    expect join_while(() => write_file("job/matches.csv", "my own notes")).exit_code == 2
+    expect read_file("job/matches.csv") == "my own notes"
+    remove_file("job/matches.csv")
+    expect_finishes(join)
   })
 }
 
