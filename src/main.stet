@@ -10,8 +10,10 @@ import ./output { Output, OutputChanged }
 // The claims on job.run cover every change that the program makes to a file.
 claim never uses files except [files.read, job.run]
 
-// And those on Output.append cover every record that it writes.
+// And those in output.stet cover every record that enters the CSV writer, and the text that leaves
+// it.
 claim never uses csv.Writer.write_record except [Output.append]
+claim never uses csv.Writer.take_text except [Output.flush]
 
 // Matches each collar position to the paddock assignment that was in force at the time.
 data Options { command: Command }
