@@ -48,7 +48,7 @@ The job's folder holds `checkpoint` and `matches.csv.partial`, which becomes `ma
 the job is finished. After every 100,000 input records (`--save-every N`), the output is synced. Then
 one atomic save records the place in both inputs, the output's length, a checksum of each of those
 three parts, and the assignments that can still apply. A resumed run checks all three, and cuts off
-any output that came after the checkpoint.
+any output that came after the checkpoint. The whole output is checked once more before it's renamed.
 
 | Exit code | Meaning |
 |-|-|
@@ -62,22 +62,40 @@ Ten million positions (480 MB in, 1 GB out) took about 8 seconds and under 15 MB
 grows only with the longest line, and with how many of one collar's assignments overlap.
 
 ## What's proved, and what's tested
+The proofs are about records. They start at each record that the CSV reader gives, and stop at each
+one that's handed to the CSV writer, and at the calls that write, sync and rename files.
+
 Proved, for every input:
-- The joiner (src/joiner.stet) gives the most recently started assignment in force among all that it
-  has been given, with ties as above, and says none only if there's none. So it never gives one that
-  has expired, hasn't started or is another collar's.
-- It refuses a record exactly when that sorts before the last one it took. So it can't accept an
-  assignment that was in force for the position it has just answered, or for an earlier one.
-- Each step that takes a position appends one record, for that position and with the joiner's answer.
-- A checkpoint decodes to exactly what was encoded, and has the length that the latest sync of the
-  output returned. The output gets its final name only after a save, with both inputs at their ends.
+- Each position that's taken gets exactly one record, in order. It repeats the position, and has the
+  paddock, start and expiry of the most recently started assignment in force, with ties as above, or
+  says `unassigned` if there's none. That's among every assignment taken, even after that position.
+  So no record names one that has expired, hasn't started or is another collar's.
+- The saved counts are those of these records, and a join that succeeds returns the saved counts.
+- All of that is true of a new job, and if it's true at the checkpoint that a run begins from, it's
+  true at each one that the run saves (src/history.stet). So the same positions and assignments give
+  the same records, wherever the job was stopped.
+- Each row that the CSV reader gives after the starting place is taken in turn, and each step takes
+  the earlier of the two that wait. Within one run, sorted files never become out of order.
+- Both places, the joiner, the counts and the output's length are saved as one value, which decodes
+  to exactly what was encoded. The places are those after the last records taken, and the length is
+  that of a sync that came after the last record was appended.
+- A run restores all of those from the one checkpoint that it loaded, and cuts the output to its
+  length. It only starts from the beginning if there's no checkpoint.
+- The output gets its final name only after a save with both inputs at their ends.
 
 Only tested:
-- Reading and writing CSV, the sort order of collars, and the whole join from files to output, against
-  two plain joins.
-- That a resumed job gives the same file. A simulation tries kills, power cuts and disk failures at
-  its file operations, and test/kill.py kills the real program 25 times in one job.
-- Two runs at once, and noticing changed or damaged files.
+- Reading and writing CSV, with its headers, times and coordinates, and what the commands print. The
+  whole join, from files to output, is compared with two plain joins.
+- That an input which is opened at a saved place goes on with the very record that was waiting
+  there, and that the output's saved length has just the records counted. The proofs above need both
+  for a resumed job to give the same file. Drawn inputs are stopped and resumed after every record.
+- What the disk holds after a crash. Simulations try kills, power cuts and disk failures at the file
+  operations, on fixed and drawn inputs, and on an output that's flushed between checkpoints.
+  test/kill.py kills the real program up to 31 times, and test/large.sh resumes a job that holds
+  900,000 assignments.
+- That the lock keeps a second run out, that changed or damaged files are noticed, how often progress
+  is saved, and that a join comes to an end.
 
-Sorting, the ranges of values and the checksums are checked on every run. The checksums are CRC-64,
-which catches accidents and not forgery.
+Checked on every run: sorting, the ranges of values, that the inputs' sizes and times haven't changed
+before each save, and the checksums, both on resuming and before the rename. The checksums are
+CRC-64, which catches accidents and not forgery.
