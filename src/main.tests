@@ -1,7 +1,7 @@
 // These tests run the real main on a simulated machine.
 import server/scenarios {
-  CommandResult, check_concurrent, power_loss, remove_file, read_file, read_file_bytes, run_command,
-  start_command, write_file,
+  CommandResult, check_concurrent, main_host, power_loss, remove_file, read_file, read_file_bytes,
+  run_command, start_command, write_file,
 }
 import sim
 import ./checkpoint { Checkpoint, Counts }
@@ -406,14 +406,54 @@ test "an input that's written to while the join runs stops it, and no more is sa
     with scenarios {
   (name, longer) = each(("p.csv", positions + "\n"), ("a.csv", assignments + "\n"))
   with_tool(() => {
-    expect join_while(() => write_file(name, longer)) == CommandResult {
-      exit_code: 2,
-      stderr: "collars: {name}: it has changed since it was read\n",
-    }
-
+    expect join_while(() => write_file(name, longer)) == stopped_by_edit(name)
     expect read_file("job/matches.csv") is none
     expect saved_progress().counts == Counts { unassigned: 1 }
     expect_finishes(join)
+  })
+}
+
+// Ways for another program to change a file.
+type Edit =
+  | rewrite     // in place, as `cp` does
+  | replace     // with a new file of the same name, as `sed -i` and most editors do
+  | keep_times  // in place, and leaving its size and time as they were
+
+fn Edit.apply(self, name: Str, contents: Str) {
+  match self {
+    :rewrite => write_file(name, contents)
+    :replace => main_host().edit_disk(disk => {
+      disk.write_file("new", contents)
+      with Fs = edit disk { expect Fs.rename(:path("new"), :path("./{name}")) is :done }
+    })
+    :keep_times => main_host().edit_disk(disk => { disk.files[name] = copy contents.bytes })
+  }
+}
+
+fn stopped_by_edit(name: Str) -> CommandResult {
+  CommandResult { exit_code: 2, stderr: "collars: {name}: it has changed since it was read\n" }
+}
+
+test "a join doesn't finish with a paddock that was corrected while it ran" with scenarios {
+  how = each(Edit.replace, Edit.keep_times)
+  with_tool(() => {
+    expect join_while(() => how.apply("a.csv", assignments.replace("North", "South")))
+      == stopped_by_edit("a.csv")
+    expect read_file("job/matches.csv") is none
+  })
+}
+
+test "a good line isn't blamed when its file is rewritten while the join runs" with scenarios {
+  with_tool(() => {
+    operation = 30  // This is after the inputs are opened, and before their ends are read.
+    (result, _) = sim.pause_at_file_operation(
+      operation,
+      1m,
+      () => run_command(join),
+      _ => write_file("p.csv", positions.replace("-43.51", "-43.51000")),
+    )
+
+    expect result == stopped_by_edit("p.csv")
   })
 }
 
