@@ -457,6 +457,39 @@ test "a good line isn't blamed when its file is rewritten while the join runs" w
   })
 }
 
+test "however and whenever an input changes, a join finishes only with what it has now"
+    with scenarios {
+  (name, original, was, now) =
+    each(("p.csv", positions, "-43.51", "-43.59"), ("a.csv", assignments, "North", "South"))
+  how = each(Edit.all)
+  corrected = if how is :keep_times { "{now}" } else { now + each("", "000") }
+  last_operation = 100
+  operation = each(1..=last_operation)
+  with_tool(() => {
+    (result, was_edited) = sim.pause_at_file_operation(
+      operation,
+      1m,
+      () => run_command("{join} --save-every 6"),
+      _ => {
+        // Once the last checkpoint is saved, an edit counts as coming after the job.
+        if saved_progress().assignments.size == assignments.size { return false }
+        how.apply(name, original.replace(was, corrected))
+        true
+      },
+    )
+
+    if operation == 1 { expect result.exit_code == 0 }            // Nothing has been read yet.
+    if operation == last_operation { expect was_edited is none }  // So none was left out.
+    if result.exit_code == 0 {
+      expected = if was_edited == true { matches.replace(was, corrected) } else { "{matches}" }
+      expect read_file("job/matches.csv") == expected
+    } else {
+      expect was_edited == true and result == stopped_by_edit(name)
+      expect read_file("job/matches.csv") is none
+    }
+  })
+}
+
 test "a second run is turned away, and doesn't disturb the first" with scenarios {
   with_tool(() => {
     expect join_while(() => expect_stops(join, 4, "this job is already running")).exit_code == 0
