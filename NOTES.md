@@ -32,7 +32,7 @@
   the start is never in force.
 - The assignments are read to their end, so a bad line stops the join even if no position needs it.
 - Inputs have to be regular files, and can't be the job's own unfinished output. One that's written
-  to while the join runs stops it with exit code 2.
+  to, replaced, moved or removed while the join runs stops it with exit code 2.
 - The whole output is read back before it gets its final name. If another program has changed it, the
   join stops with exit code 3.
 - Between runs, an unfinished job's inputs may be moved, and may be edited after the saved place. A

@@ -48,13 +48,14 @@ The job's folder holds `checkpoint` and `matches.csv.partial`, which becomes `ma
 the job is finished. After every 100,000 input records (`--save-every N`), the output is synced. Then
 one atomic save records the place in both inputs, the output's length, a checksum of each of those
 three parts, and the assignments that can still apply. A resumed run checks all three, and cuts off
-any output that came after the checkpoint. The whole output is checked once more before it's renamed.
+any output that came after the checkpoint. Both inputs and the whole output are read back and checked
+once more before it's renamed.
 
 | Exit code | Meaning |
 |-|-|
 | 0 | The job is finished, or `status` has answered. |
 | 1 | A line is bad or out of order. Mend it, and run the command again. |
-| 2 | An option is wrong, or a file can't be read or written. |
+| 2 | An option is wrong, a file can't be read or written, or an input changed during this run. |
 | 3 | What was already joined has changed, or the job is damaged. Put it back, or use a new folder. |
 | 4 | Another run has this job. |
 
@@ -96,6 +97,6 @@ Only tested:
 - That the lock keeps a second run out, that changed or damaged files are noticed, how often progress
   is saved, and that a join comes to an end.
 
-Checked on every run: sorting, the ranges of values, that the inputs' sizes and times haven't changed
-before each save, and the checksums, both on resuming and before the rename. The checksums are
-CRC-64, which catches accidents and not forgery.
+Checked on every run: sorting, the ranges of values, that the inputs are still the same files, with
+the same sizes and times, before each save, and all three checksums, both on resuming and before the
+rename. The checksums are CRC-64, which catches accidents and not forgery.

@@ -15,6 +15,7 @@ BadLine is Shown {
 pub data InputChanged { file: Text }
 
 pub unique type Input<T> {
+  path: Path,
   file: io.File,
   opened: io.Stat,
   lines: streams.LineReader,
@@ -50,6 +51,7 @@ pub fn open<T: csv.Csv + Owned>(path: Path, taken: Prefix) -> Input<T> {
   if opened.kind is not :file { fail file.error(:not_file) }
 
   var input = Input<T> {
+    path,
     file,
     opened,
     lines: streams.LineReader.new(system.no_limit),
@@ -156,9 +158,18 @@ fn Input.parse_line(edit self) -> Bool {
   }
 }
 
-// If the file was written to while it was open, what was read may be a mix of two versions.
+// If the file was written to while it was open, what was read may be a mix of two versions. This
+// looks it up by name, since an editor may have put a new file in its place.
 pub fn Input.fail_if_edited(self) {
-  if @file.stat() != @opened { fail @file.error(:changed) }
+  if io.stat(@path) != @opened { fail @file.error(:changed) }
+}
+
+// Fails unless the file has exactly what was read from it. That takes longer than `fail_if_edited`,
+// but it also notices an edit that kept the file's size and time.
+pub fn Input.verify(self) {
+  claim if succeeds { Prefix.is_all_of(@scanned, @path) returned true }
+
+  if not @scanned.is_all_of(@path) { fail @file.error(:changed) }
 }
 
 pub fn Input.fail_if_longer(self) {

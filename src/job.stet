@@ -6,6 +6,7 @@
 import io
 import ./checkpoint { Checkpoint, Counts }
 import ./history { History }
+import ./input { BadLine }
 import ./merge { Merge }
 import ./output
 
@@ -150,6 +151,11 @@ pub fn run(positions: Path, assignments: Path, folder: Path, interval: Interval)
       and output.verify(from, progress.output) returned _
   }
 
+  // Both inputs are read back too, after that save.
+  claim before io.rename_new(_, _, _) {
+    after save returned _ { Merge.verify_inputs returned _ }
+  }
+
   // It only succeeds if the job is finished, and then it gives the counts that were saved.
   claim if succeeds {
     (io.rename_new returned _ and last save(_, progress) returned _ and result == progress.counts)
@@ -182,14 +188,19 @@ pub fn run(positions: Path, assignments: Path, folder: Path, interval: Interval)
       if from.sums_up(past) { merging.carries_on(past, out) }
     }
 
-    merging.run_batch(edit out, interval)
+    merging.run_batch(edit out, interval) catch BadLine(bad) {
+      merging.fail_if_edited()  // A line may only look bad because it was read during an edit.
+      fail bad
+    }
+
     merging.fail_if_edited()
     synced = out.sync()
     save(folder, merging.checkpoint(synced))
     if merging.is_done() { break }
   }
 
-  // The lock doesn't stop another program from writing to the output while the join runs.
+  // The lock doesn't stop another program from writing to these files while the join runs.
+  merging.verify_inputs()
   output.verify(partial_path(folder), out.written)
   io.rename_new(partial_path(folder), finished_path(folder))
   merging.counts

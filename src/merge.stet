@@ -91,6 +91,15 @@ pub fn Merge.fail_if_edited(self) {
   @assignments.fail_if_edited()
 }
 
+pub fn Merge.verify_inputs(self) {
+  claim if succeeds {
+    Input<Position>.verify returned _ and Input<Assignment>.verify returned _
+  }
+
+  @positions.verify()
+  @assignments.verify()
+}
+
 // A finished job can't take more records.
 pub fn Merge.fail_if_longer(self) {
   claim succeeds == @is_done()

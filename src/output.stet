@@ -76,7 +76,9 @@ pub fn open(path: Path, kept: Prefix) -> Output {
   }
 
   claim before io.File.resize(_, size) { size == kept.size }
-  claim before io.open_to_write(_, _, _) { kept.size == 0 or starts_with(path, kept) returned true }
+  claim before io.open_to_write(_, _, _) {
+    kept.size == 0 or Prefix.is_start_of(kept, path) returned true
+  }
 
   // Only a new file gets a header.
   claim if succeeds {
@@ -84,7 +86,7 @@ pub fn open(path: Path, kept: Prefix) -> Output {
   }
 
   is_new = kept.size == 0
-  if not is_new and not starts_with(path, kept) { fail OutputChanged { file: path.display() } }
+  if not is_new and not kept.is_start_of(path) { fail OutputChanged { file: path.display() } }
   file = io.open_to_write(path)
   file.resize(kept.size)
 
@@ -100,21 +102,9 @@ pub fn open(path: Path, kept: Prefix) -> Output {
 
 // Fails unless the file is exactly `whole`.
 pub fn verify(path: Path, whole: Prefix) {
-  claim if succeeds {
-    starts_with(path, whole) returned true
-      and any io.stat(asked) returned found { asked == path and found?.size == whole.size }
-  }
+  claim if succeeds { Prefix.is_all_of(whole, path) returned true }
 
-  if io.stat(path)?.size != whole.size or not starts_with(path, whole) {
-    fail OutputChanged { file: path.display() }
-  }
-}
-
-fn starts_with(path: Path, expected: Prefix) -> Bool {
-  file = io.open(path) catch io.Error { reason: :missing, .. } { return false }
-  var found = Prefix {}
-  file.read_with(max_bytes: expected.size, chunk => found.extend(chunk))
-  found == expected
+  if not whole.is_all_of(path) { fail OutputChanged { file: path.display() } }
 }
 
 pub fn Output.append(edit self, position: Position, found: Assignment?) {

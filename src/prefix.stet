@@ -1,4 +1,5 @@
 import crc
+import io
 
 // The first `size` bytes of a file. It's a place to resume from, and the checksum tells whether
 // everything before that place is still as it was.
@@ -14,6 +15,23 @@ pub fn Prefix.extend(edit self, more: [u8]) {
 
   @size += more.size
   @checksum = crc.crc64(@checksum, more)
+}
+
+// Reads the file back. One that's missing has no prefix.
+pub fn Prefix.is_start_of(self, path: Path) -> Bool {
+  file = io.open(path) catch io.Error { reason: :missing, .. } { return false }
+  var found = Prefix {}
+  file.read_with(max_bytes: @size, chunk => found.extend(chunk))
+  found == self
+}
+
+pub fn Prefix.is_all_of(self, path: Path) -> Bool {
+  claim if succeeds and result {
+    Prefix.is_start_of(self, path) returned true
+      and any io.stat(asked) returned found { asked == path and found?.size == @size }
+  }
+
+  io.stat(path)?.size == @size and @is_start_of(path)
 }
 
 test "it doesn't matter where the bytes were split" (first: List<u8>, second: List<u8>) {
