@@ -344,6 +344,16 @@ test "an assignment that's added too late for a saved record is refused" with sc
   })
 }
 
+test "a file that's sorted once its typo is mended isn't called out of order" with scenarios {
+  with_tool(() => {
+    // While the mistyped position waits, the join takes every assignment, and saves that.
+    write_file("p.csv", positions.replace("C1,2027-01-02T12", "C9,2027-01-02T12"))
+    expect run_command("{join} --save-every 7").exit_code == 1
+    write_file("p.csv", positions)
+    expect_cannot_resume("p.csv isn't the file that this job joined")
+  })
+}
+
 test "a finished job doesn't pass for the join of longer inputs" with scenarios {
   (name, longer) = each(
     ("p.csv", positions + "C9,2027-01-01T00:00:00Z,0,0\n"),
