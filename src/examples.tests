@@ -102,13 +102,13 @@ pub data Herd { stays: Few<Stay>, reports: Few<Report>, layout: Layout }
 type Few<T> = List<T> where it.size <= 12
 
 // Each has its own latitude, so that a test can tell if two at the same time were swapped.
-fn Herd.positions(self) -> List<Position> {
+pub fn Herd.positions(self) -> List<Position> {
   all = sorted_positions(@reports)
   List.filled_by(all.size, i => Position { ..all[i], latitude: "{i}.50" })
 }
 
 // Some paddocks need quotes, and some have characters of several bytes.
-fn Herd.assignments(self) -> List<Assignment> {
+pub fn Herd.assignments(self) -> List<Assignment> {
   all = sorted_assignments(@stays)
   names = ["North", "Yard, \"east\"", " Pōhatu "]
   List.filled_by(all.size, i => Assignment { ..all[i], paddock: "{names[i % names.size]}{i}" })

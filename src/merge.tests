@@ -1,6 +1,7 @@
 import io
 import system { FakeDisk }
-import ./examples { Herd }
+import ./examples { Herd, assignments_file, positions_file }
+import ./input { InputChanged }
 import ./output
 
 with Fs, Disk, FileInfo, FileControl = FakeDisk.new()
@@ -38,4 +39,51 @@ test "a join that's stopped after every record gives the plain join" (
 
   expect io.read_text("out.csv") == herd.plain_output()
   expect checkpoint.decode(saved)?.counts == examples.counts_in(herd.plain_output())
+}
+
+// Saves both inputs without their `missing`th record, counting through the positions and then the
+// assignments. Returns how many records of both files come before that one.
+fn save_without(herd: Herd, missing: Int) -> Int {
+  var positions = herd.positions(), assignments = herd.assignments()
+  earlier = if missing < positions.size {
+    gone = positions.remove(missing)
+    missing + assignments.count(it => (it.collar, it.start) <= (gone.collar, gone.time))
+  } else {
+    index = missing - positions.size
+    gone = assignments.remove(index)
+    index + positions.count(it => (it.collar, it.time) < (gone.collar, gone.start))
+  }
+
+  io.save("p.csv", positions_file(positions))
+  io.save("a.csv", assignments_file(assignments))
+  earlier
+}
+
+// Resumes from `from`, and takes `count` records or as many as are left.
+fn resume(from: Checkpoint, count: Int) -> Checkpoint {
+  var merging = open("p.csv", "a.csv", from), out = output.open("out.csv", from.output)
+  merging.run_batch(edit out, count)
+  merging.checkpoint(out.sync())
+}
+
+test "a record that's added in order between runs is joined, unless the job is past it" (
+  herd: Herd,
+  pick: Size,
+) {
+  total = herd.stays.size + herd.reports.size
+  if total == 0 { return }
+  missing = pick % total
+  file = if missing < herd.reports.size { "p.csv" } else { "a.csv" }
+  for taken in 0..total {
+    earlier = save_without(herd, missing)
+    stopped = resume(checkpoint.beginning(), taken)
+    io.save("p.csv", positions_file(herd.positions()))
+    io.save("a.csv", assignments_file(herd.assignments()))
+    if taken <= earlier {
+      _ = resume(stopped, total)
+      expect io.read_text("out.csv") == herd.plain_output()
+    } else {
+      expect resume(stopped, total) fails InputChanged(changed) and changed.file == file
+    }
+  }
 }
