@@ -35,8 +35,9 @@
   to, replaced, moved or removed while the join runs stops it with exit code 2.
 - The whole output is read back before it gets its final name. If another program has changed it, the
   join stops with exit code 3.
-- Between runs, an unfinished job's inputs may be moved, and may be edited after the saved place. A
-  new record that sorts before one that was already joined is refused as out of order.
+- Between runs, an unfinished job's inputs may be moved, and may be edited after the saved place. But
+  the job can't go back: a new or mended record that's in order in its own file, and sorts before one
+  that was already taken from the other, is refused with exit code 3.
 - Running a finished job again checks its files and changes nothing. If an input has gained records,
   it's refused with exit code 3.
 - A `matches.csv` that's already there is never replaced. A `matches.csv.partial` with no checkpoint

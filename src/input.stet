@@ -11,7 +11,7 @@ BadLine is Shown {
   fn text(self) -> Text { "{@file}, line {@line}: {@reason}" }
 }
 
-// The part of the file that was already joined is no longer the same.
+// The part of the file that was already joined is no longer the same, or has gained a record.
 pub data InputChanged { file: Text }
 
 pub unique type Input<T> {
@@ -70,7 +70,7 @@ fn Input.skip(edit self, taken: Prefix) {
   claim if succeeds { @scanned == taken }
 
   while @scanned.size < taken.size and @read_line() {}
-  if @scanned != taken { fail InputChanged { file: @file.name } }
+  if @scanned != taken { fail @changed() }
 }
 
 fn Input.read_header<T: csv.Csv + Owned>(edit self) {
@@ -175,8 +175,10 @@ pub fn Input.verify(self) {
 pub fn Input.fail_if_longer(self) {
   claim fails == (@next is not none)
 
-  if @next is not none { fail InputChanged { file: @file.name } }
+  if @next is not none { fail @changed() }
 }
+
+pub fn Input.changed(self) -> InputChanged { InputChanged { file: @file.name } }
 
 // Blames the line that was read last, which is the one that `next` came from.
 pub fn Input.bad_line(self, reason: Str) -> BadLine {

@@ -36,6 +36,11 @@ pub fn Joiner.has_passed(self, key: Key) -> Bool {
   @reached is some(reached) and key.is_before(reached.key())
 }
 
+// It has passed this key by taking a record from the other file.
+pub fn Joiner.has_overtaken(self, key: Key) -> Bool {
+  @has_passed(key) and @reached?.kind != key.kind
+}
+
 // Says that what the joiner holds is as good as `history`, the list of every assignment that it was
 // ever given, for any position that can still come.
 pub spec fn Joiner.stands_for(self, history: [Assignment]) -> Bool {

@@ -339,8 +339,27 @@ test "an assignment that's added too late for a saved record is refused" with sc
     stop_partway()
     late = "C1,2027-01-02T09:00:00Z,2027-01-03T00:00:00Z,Late\n"
     write_file("a.csv", assignments.replace("C2,", late + "C2,"))
-    reached = "collar C1 at 2027-01-02T09:00:00Z"
-    expect_stops(join, 1, "a.csv, line 4: out of order: the join has already reached {reached}")
+    expect_cannot_resume("a.csv isn't the file that this job joined")
+  })
+}
+
+test "an unsorted line that waits at the checkpoint is still blamed, and can be mended"
+    with scenarios {
+  (name, original, unsorted, reached) = each(
+    ("p.csv", positions, "C3,2027-01-04T00:00:00Z,0,0\n", "C3 at 2027-01-05T00:00:00.25Z"),
+    (
+      "a.csv",
+      assignments,
+      "C1,2027-01-01T00:00:00Z,2027-03-01T00:00:00Z,Late\n",
+      "C4 at 2027-01-01T00:00:00Z",
+    ),
+  )
+  with_tool(() => {
+    write_file(name, original + unsorted)
+    message = "{name}, line 7: out of order: the join has already reached collar {reached}"
+    for _ in 0..2 { expect_stops("{join} --save-every 1", 1, message) }
+    write_file(name, original)
+    expect_finishes(join)
   })
 }
 

@@ -53,11 +53,26 @@ pub fn open(positions: Path, assignments: Path, from: Checkpoint) -> Merge {
     path == assignments and place == from.assignments
   }
 
-  Merge {
+  merging = Merge {
     positions: input.open<Position>(positions, from.positions),
     assignments: input.open<Assignment>(assignments, from.assignments),
     joiner: from.joiner,
     counts: from.counts,
+  }
+
+  merging.fail_if_overtaken()
+  merging
+}
+
+// The join never goes past a record that waits. So if it has, that isn't the record that was
+// waiting when the job was saved. Its file may well be sorted, and then there's no line to mend.
+fn Merge.fail_if_overtaken(self) {
+  if @positions.next is some(position) and @joiner.has_overtaken(position.key()) {
+    fail @positions.changed()
+  }
+
+  if @assignments.next is some(assignment) and @joiner.has_overtaken(assignment.key()) {
+    fail @assignments.changed()
   }
 }
 
