@@ -35,6 +35,12 @@ test "reads positions, or just a header" {
     == [position("A", 1)]
 }
 
+test "other columns are ignored, even if they share a name" {
+  contents =
+    "collar,time,latitude,unit,longitude,unit\nA,1970-01-01T00:01:00Z,-43.5,deg,172.6,deg\n"
+  expect read_all<Position>(contents) == [position("A", 1)]
+}
+
 test "a missing or wrong header is refused" {
   expect refusal<Position>("") == "1: expected a header with a collar column"
   expect refusal<Position>(assignment_header) == "1: expected a header with a time column"
