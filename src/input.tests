@@ -41,6 +41,32 @@ test "other columns are ignored, even if they share a name" {
   expect read_all<Position>(contents) == [position("A", 1)]
 }
 
+table Extra | heading: Str {
+  unnamed   | ""
+  note      | "note"
+  capital   | "Time"
+  time      | "time"
+}
+
+test "only the columns that are used matter, and each has to be there just once" (
+  extras: List<(Extra, Size)>,
+) {
+  var headings: List<Text> = ["collar", "time", "latitude", "longitude"]
+  var cells: List<Text> = ["A", "1970-01-01T00:01:00Z", "-43.5", "172.6"]
+  for (extra, place) in extras {
+    at = place % (headings.size + 1)
+    headings.insert(at, extra.heading)
+    cells.insert(at, "2027-01-01T00:00:00Z")
+  }
+
+  contents = "{headings.join(",")}\n{cells.join(",")}\n"
+  if extras.any(((extra, _)) => extra is :time) {
+    expect refusal<Position>(contents) == "1: two columns have the same name"
+  } else {
+    expect read_all<Position>(contents) == [position("A", 1)]
+  }
+}
+
 test "a missing or wrong header is refused" {
   expect refusal<Position>("") == "1: expected a header with a collar column"
   expect refusal<Position>(assignment_header) == "1: expected a header with a time column"
