@@ -20,7 +20,8 @@
    damaged job stops the join with a message.
 
 ## Other rules
-- Columns are found by name, in any order. Other columns are ignored, and aren't copied to the output.
+- Columns are found by name, in any order, and one that's used can't be there twice. Other columns are
+  ignored, and aren't copied to the output, but their cells have to be valid CSV and UTF-8 too.
 - Blank lines, CR LF, a byte-order mark and a last line with no ending are accepted. A line break
   inside a quoted cell isn't.
 - Collars and paddocks can't be empty, and are taken exactly as written, with their case and spaces.

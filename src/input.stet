@@ -5,6 +5,12 @@ import streams
 import system
 import ./prefix { Prefix }
 
+// Columns that aren't used may share a name. `read_header` checks the ones that are.
+const csv_options = csv.Options {
+  header_rules: csv.HeaderRules { duplicate_names: :first },
+  max_row_bytes: system.no_limit,
+}
+
 pub data BadLine { file: Text, line: Size, reason: Text }
 
 BadLine is Shown {
@@ -55,10 +61,9 @@ pub fn open<T: csv.Csv + Owned>(path: Path, taken: Prefix) -> Input<T> {
     file,
     opened,
     lines: streams.LineReader.new(system.no_limit),
-    rows: csv.named_line_reader(','),
+    rows: csv.named_line_reader_with(csv_options),
   }
 
-  input.rows.max_row_bytes = system.no_limit
   input.read_header()
   if taken.size > 0 { input.skip(taken) }
   input.advance()
@@ -76,7 +81,9 @@ fn Input.skip(edit self, taken: Prefix) {
 fn Input.read_header<T: csv.Csv + Owned>(edit self) {
   while @rows.names.is_empty() and @read_line() { _ = @parse_line() }
   for column in csv.column_names<T>() {
-    if not @rows.names.has(column) { fail @bad_line("expected a header with a {column} column") }
+    count = @rows.names.count(name => name == column)
+    if count == 0 { fail @bad_line("expected a header with a {column} column") }
+    if count > 1 { fail @bad_line("two columns have the same name") }
   }
 }
 
