@@ -154,10 +154,20 @@ fn Input.read_line(edit self) -> Bool {
 
 // Returns false for the header or a blank line.
 fn Input.parse_line(edit self) -> Bool {
+  // The CSV reader is given the whole line. No row that it finds is dropped, and no bad one
+  // skipped.
+  claim csv.LineReader.add_line.calls.size == 1
+  claim before csv.LineReader.add_line(_, line) { line == (old self).lines.line_with_ending() }
+  claim if succeeds {
+    result == (csv.LineReader.add_line returned :row or csv.LineReader.end returned :row)
+      and not csv.LineReader.add_line returned :invalid(_)
+      and not csv.LineReader.end returned :invalid(_)
+  }
+
   var parsed = @rows.add_line(@lines.line_with_ending())
 
   // A row ends with its line, so that a stray quote can't swallow the records after it.
-  if @rows.is_mid_row() { parsed = @rows.end() }
+  if parsed is :need_input and @rows.is_mid_row() { parsed = @rows.end() }
   match parsed {
     :row => true
     :need_input => false

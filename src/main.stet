@@ -13,6 +13,8 @@ claim never uses files except [files.read, job.run]
 // And those in output.stet cover every record that enters the CSV writer, and the text that leaves
 // it.
 claim never uses csv.Writer.write_record except [Output.append]
+claim never uses csv.Writer.write_row except [csv.Writer.write_header, csv.Writer.write_record]
+claim never uses csv.Writer.write_cell except [csv.Writer.write_header, csv.Writer.write_record]
 claim never uses csv.Writer.take_text except [Output.flush]
 
 // Matches each collar position to the paddock assignment that was in force at the time.
