@@ -6,6 +6,20 @@
   own expiry ends it. That holds for two with the same start too.
 - Should a bad or unsorted line be skipped? The spec doesn't say. Skipping a position would lose a
   record, and skipping an assignment could name the wrong paddock, so the join stops there.
+- Should a last line with no ending be refused? It's accepted, as CSV allows, so an input that was cut
+  short can go unnoticed: a file that ends in `Nor` gives the paddock `Nor`, and not `North`. Only a
+  closing line or a record count in the format would catch a cut between two lines.
+- Should a leap second count as the last instant of its own day? It counts as the next second, so a
+  position at 23:59:60 matches an assignment that starts at midnight, and one at 23:59:60.5 makes
+  the next, at 00:00:00.2, out of order.
+- Should a collar with spaces around it be refused? `C1 ` isn't `C1`, so its positions are all
+  `unassigned`, with no warning.
+- Will people open the output in a spreadsheet? It's written for programs, so a paddock such as
+  `=North` would be run as a formula. Escaping it would change the name for programs.
+- Should a `matches.csv.partial` with no checkpoint be refused? It's taken for the work of a run that
+  was killed early, and is overwritten. If it's a link to another file in the folder, that file is.
+- Should `status` check an unfinished job's files? It doesn't, so it says `unfinished` of a folder
+  that was never a job, and of a finished job whose `matches.csv` was moved away.
 
 ## Rules that must always hold
 1. Every position gets exactly one record, in the order of the positions file.
@@ -28,12 +42,14 @@
   The output doesn't escape a name that a spreadsheet would take for a formula.
 - A latitude is a number from -90 to 90, and a longitude from -180 to 180. Both are copied as written.
 - Times are compared to the nanosecond, and further digits are dropped. A leap second counts as the
-  first second of the next minute.
+  first second of the next minute. A time has to fall in the years 0 to 9999 in UTC, so
+  `9999-12-31T23:59:59-07:00` is a bad line.
 - Every assignment needs an expiry. One that's before the start is a bad line, and one that equals
   the start is never in force.
 - The assignments are read to their end, so a bad line stops the join even if no position needs it.
 - Inputs have to be regular files, and can't be the job's own unfinished output. One that's written
   to, replaced, moved or removed while the join runs stops it with exit code 2.
+- An input inside the job's folder can't be a symbolic link to a file outside it.
 - The whole output is read back before it gets its final name. If another program has changed it, the
   join stops with exit code 3.
 - Between runs, an unfinished job's inputs may be moved, and may be edited after the saved place. But

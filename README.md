@@ -49,7 +49,7 @@ the job is finished. After every 100,000 input records (`--save-every N`), the o
 one atomic save records the place in both inputs, the output's length, a checksum of each of those
 three parts, and the assignments that can still apply. A resumed run checks all three, and cuts off
 any output that came after the checkpoint. Both inputs and the whole output are read back and checked
-once more before it's renamed.
+once more before the output is renamed.
 
 | Exit code | Meaning |
 |-|-|
@@ -75,27 +75,29 @@ Proved, for every input:
 - All of that is true of a new job, and if it's true at the checkpoint that a run begins from, it's
   true at each one that the run saves (src/history.stet). So the same positions and assignments give
   the same records, wherever the job was stopped.
-- Each row that the CSV reader gives after the starting place is taken in turn, and each step takes
-  the earlier of the two that wait. Within one run, sorted files never become out of order.
+- Once an input is open, each of its rows is taken in turn, and a bad line is never skipped. Each step
+  takes the earlier of the two that wait. Within one run, sorted files never become out of order.
 - Both places, the joiner, the counts and the output's length are saved as one value, which decodes
   to exactly what was encoded. The places are those after the last records taken, and the length is
   that of a sync that came after the last record was appended.
 - A run restores all of those from the one checkpoint that it loaded, and cuts the output to its
   length. It only starts from the beginning if there's no checkpoint.
-- The output gets its final name only after a save with both inputs at their ends.
+- The output gets its final name only after a save with both inputs at their ends, and after the
+  checks of all three files have passed.
 
 Only tested:
 - Reading and writing CSV, with its headers, times and coordinates, and what the commands print. The
   whole join, from files to output, is compared with two plain joins.
-- That an input which is opened at a saved place goes on with the very record that was waiting
-  there, and that the output's saved length has just the records counted. The proofs above need both
-  for a resumed job to give the same file. Drawn inputs are stopped and resumed after every record.
+- That an input is opened at the right record: its first, or the one that was waiting at the saved
+  place. And that the output's saved length has just the records counted. The proofs above need both
+  for a job to give the right file. Drawn inputs are stopped and resumed after every record.
 - What the disk holds after a crash. Simulations try kills, power cuts and disk failures at the file
   operations, on fixed and drawn inputs, and on an output that's flushed between checkpoints.
   test/kill.py kills the real program up to 31 times, and test/large.sh resumes a job that holds
   900,000 assignments.
 - That the lock keeps a second run out, that changed or damaged files are noticed, how often progress
-  is saved, and that a join comes to an end.
+  is saved, and that a join comes to an end. Inputs are changed before each file operation of a run,
+  and gain a record between runs.
 
 Checked on every run: sorting, the ranges of values, that the inputs are still the same files, with
 the same sizes and times, before each save, and all three checksums, both on resuming and before the
