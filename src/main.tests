@@ -98,6 +98,66 @@ test "names and coordinates are taken exactly as written" with scenarios {
   })
 }
 
+const two_positions = """
+  collar,time,latitude,longitude
+  C1,2027-01-02T09:00:00Z,-43.52,172.62
+  C1,2027-01-02T12:00:00Z,-43.53,172.63
+
+  """
+
+const month_in_north = """
+  collar,start,expiry,paddock
+  C1,2027-01-01T00:00:00Z,2027-02-01T00:00:00Z,North
+
+  """
+
+const both_assigned = "finished: 2 joined, 2 assigned, 0 unassigned\n"
+
+const stray_space = "can't begin or end with a space, a tab or a no-break space"
+
+test "a collar with a stray space stops the join until it's mended" with scenarios {
+  morning = "2027-01-02T08:00:00Z,2027-01-02T12:00:00Z,Yard\n"
+  with_tool(() => {
+    write_file("p.csv", two_positions)
+    write_file("a.csv", "{month_in_north}C1 ,{morning}")
+    expect_stops(join, 1, "a.csv, line 3: collar: {stray_space}")
+
+    write_file("a.csv", "{month_in_north}C1,{morning}")
+    expect run_command(join) == CommandResult { stdout: both_assigned }
+    expect (read_file("job/matches.csv") else "").contains("-43.52,172.62,assigned,Yard,")
+  })
+}
+
+test "so does a tab inside quotes, or a no-break space that no position meets" with scenarios {
+  unused = "C9,2027-01-01T00:00:00Z,2027-02-01T00:00:00Z,North\u{a0}\n"
+  (name, contents, place) = each(
+    ("p.csv", two_positions.replace("C1", "\"\tC1\""), "line 2: collar"),
+    ("a.csv", month_in_north + unused, "line 3: paddock"),
+  )
+  with_tool(() => {
+    write_file("p.csv", two_positions)
+    write_file("a.csv", month_in_north)
+    write_file(name, contents)
+    expect_stops(join, 1, "{name}, {place}: {stray_space}")
+  })
+}
+
+test "spaces inside a name stay, and other columns aren't judged" with scenarios {
+  with_tool(() => {
+    write_file(
+      "p.csv",
+      "collar,time,latitude,longitude,note\n"
+        + "Cow 7,2027-01-02T09:00:00Z,-43.52,172.62, lame \n"
+        + "Cow 7,2027-02-01T00:00:00Z,-43.52,172.62, \n",
+    )
+    write_file("a.csv", month_in_north.replace("C1", "Cow 7").replace("North", "Back Flat"))
+    expect run_command(join).stdout == "finished: 2 joined, 1 assigned, 1 unassigned\n"
+    expect (read_file("job/matches.csv") else "").contains(
+      "\nCow 7,2027-01-02T09:00:00Z,-43.52,172.62,assigned,Back Flat,"
+    )
+  })
+}
+
 test "times are compared to the nanosecond, in any year" with scenarios {
   (first, last) = ("0000-01-01T00:00:00Z", "9999-12-31T23:59:59.999999999Z")
   (start, expiry) = ("2017-01-01T00:00:00.000000001Z", "2017-01-01T00:00:00.000000002Z")
