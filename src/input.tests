@@ -102,6 +102,37 @@ test "a bad assignment is refused with its line" {
   expect refusal<Assignment>(concat([assignment_header, [0xff]])) == "2: the data isn't valid UTF-8"
 }
 
+// Some of these share a byte with the no-break space, which is C2 A0.
+table Piece      | text: Str  | is_space: Bool {
+  letter         | "A"        | false
+  space          | " "        | true
+  tab            | "\t"       | true
+  no_break_space | "\u{a0}"   | true
+  a_grave        | "\u{e0}"   | false
+  degree         | "\u{b0}"   | false
+  em_space       | "\u{2003}" | false
+}
+
+test "a name is read as written, unless it begins or ends with a space" (pieces: List<Piece>) {
+  [first, ..] = pieces else return
+  name = pieces.map(piece => piece.text).join("")
+  cell = each("{name}", "\"{name}\"")
+  times = "1970-01-01T00:01:00Z,1970-01-01T00:02:00Z"
+  positions = position_header + position_line(cell)
+  by_collar = "{assignment_header}{cell},{times},North"
+  by_paddock = "{assignment_header}A,{times},{cell}"
+  if first.is_space or pieces[pieces.size - 1].is_space {
+    reason = "can't begin or end with a space, a tab or a no-break space"
+    expect refusal<Position>(positions) == "2: collar: {reason}"
+    expect refusal<Assignment>(by_collar) == "2: collar: {reason}"
+    expect refusal<Assignment>(by_paddock) == "2: paddock: {reason}"
+  } else {
+    expect read_all<Position>(positions) == [position(name, 1)]
+    expect read_all<Assignment>(by_collar) == [assignment(name, 1, 2, "North")]
+    expect read_all<Assignment>(by_paddock) == [assignment("A", 1, 2, name)]
+  }
+}
+
 fn position_line(collar: Str) -> Text { "{collar},1970-01-01T00:01:00Z,-43.5,172.6" }
 
 // Returns the place after the first `count` positions.

@@ -5,7 +5,9 @@ import io
 import system
 import ./input { BadLine, InputChanged }
 import ./job { Busy, CheckpointLost, InputIsOutput }
+import ./joiner { Joiner }
 import ./output { Output, OutputChanged }
+import ./records { has_stray_space }
 
 // The claims on job.run cover every change that the program makes to a file.
 claim never uses files except [files.read, job.run]
@@ -16,6 +18,13 @@ claim never uses csv.Writer.write_record except [Output.append]
 claim never uses csv.Writer.write_row except [csv.Writer.write_header, csv.Writer.write_record]
 claim never uses csv.Writer.write_cell except [csv.Writer.write_header, csv.Writer.write_record]
 claim never uses csv.Writer.take_text except [Output.flush]
+
+// No record is ever joined whose collar or paddock has a space at either end.
+claim before Joiner.locate(_, position) { not has_stray_space(position.collar) }
+
+claim before Joiner.add(_, assignment) {
+  not has_stray_space(assignment.collar) and not has_stray_space(assignment.paddock)
+}
 
 // Matches each collar position to the paddock assignment that was in force at the time.
 data Options { command: Command }

@@ -4,6 +4,11 @@ import time { Timestamp }
 
 pub type Name = Text where not it.is_empty(), "can't be empty"
 
+// Nobody can see such a space, but it would make this the name of another collar or paddock.
+pub fn has_stray_space(name: Str) -> Bool {
+  [" ", "\t", "\u{a0}"].any(space => name.starts_with(space) or name.ends_with(space))
+}
+
 // The join never looks at the coordinates, so they're kept as they were written.
 pub type Latitude = Text where is_angle(it, 90.0), "must be a number from -90 to 90"
 pub type Longitude = Text where is_angle(it, 180.0), "must be a number from -180 to 180"
