@@ -12,8 +12,6 @@
 - Should a leap second count as the last instant of its own day? It counts as the next second, so a
   position at 23:59:60 matches an assignment that starts at midnight, and one at 23:59:60.5 makes
   the next, at 00:00:00.2, out of order.
-- Should a collar with spaces around it be refused? `C1 ` isn't `C1`, so its positions are all
-  `unassigned`, with no warning.
 - Will people open the output in a spreadsheet? It's written for programs, so a paddock such as
   `=North` would be run as a formula. Escaping it would change the name for programs.
 - Should a `matches.csv.partial` with no checkpoint be refused? It's taken for the work of a run that
@@ -32,14 +30,19 @@
 5. Progress that was saved isn't lost, and never counts a record that isn't safely on the disk.
 6. A file that looks finished is finished and right. Bad input, input that changed under a job, or a
    damaged job stops the join with a message.
+7. The join never takes a line whose collar or paddock has a space at either end.
 
 ## Other rules
 - Columns are found by name, in any order, and one that's used can't be there twice. Other columns are
   ignored, and aren't copied to the output, but their cells have to be valid CSV and UTF-8 too.
 - Blank lines, CR LF, a byte-order mark and a last line with no ending are accepted. A line break
   inside a quoted cell isn't.
-- Collars and paddocks can't be empty, and are taken exactly as written, with their case and spaces.
-  The output doesn't escape a name that a spreadsheet would take for a formula.
+- Collars and paddocks can't be empty, and are taken exactly as written, with their case and any
+  spaces inside them. One that begins or ends with a space, a tab or a no-break space (U+00A0) is a bad
+  line, quoted or not, and the message names its column. Nothing is trimmed.
+- What a job has already taken isn't judged again. So one that an earlier release began may have such
+  a name in its records, and goes on matching an assignment that it took with one.
+- The output doesn't escape a name that a spreadsheet would take for a formula.
 - A latitude is a number from -90 to 90, and a longitude from -180 to 180. Both are copied as written.
 - Times are compared to the nanosecond, and further digits are dropped. A leap second counts as the
   first second of the next minute. A time has to fall in the years 0 to 9999 in UTC, so

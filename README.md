@@ -36,7 +36,8 @@ C2,2027-01-02T09:00:00Z,-43.55,172.65,unassigned,,,
 ## Inputs and ties
 Both files are UTF-8 CSV with a header, and one record on each line. Times are RFC 3339, with `Z` or
 an offset, and are written out in UTC. Sort each file by collar, comparing bytes (so `C10` comes
-before `C2`), and then by `time` or `start`.
+before `C2`), and then by `time` or `start`. A collar or a paddock can't begin or end with a space, a
+tab or a no-break space.
 
 - An assignment is in force at its start, and no longer at its expiry.
 - Of those in force, the one that started last wins.
@@ -77,6 +78,7 @@ Proved, for every input:
   the same records, wherever the job was stopped.
 - Once an input is open, each of its rows is taken in turn, and a bad line is never skipped. Each step
   takes the earlier of the two that wait. Within one run, sorted files never become out of order.
+- No record is taken until its collar and its paddock have passed the check for stray spaces.
 - Both places, the joiner, the counts and the output's length are saved as one value, which decodes
   to exactly what was encoded. The places are those after the last records taken, and the length is
   that of a sync that came after the last record was appended.
@@ -88,6 +90,7 @@ Proved, for every input:
 Only tested:
 - Reading and writing CSV, with its headers, times and coordinates, and what the commands print. The
   whole join, from files to output, is compared with two plain joins.
+- Which names that check refuses, on drawn names, and that jobs saved before there was one still open.
 - That an input is opened at the right record: its first, or the one that was waiting at the saved
   place. And that the output's saved length has just the records counted. The proofs above need both
   for a job to give the right file. Drawn inputs are stopped and resumed after every record.

@@ -110,7 +110,7 @@ pub fn Herd.positions(self) -> List<Position> {
 // Some paddocks need quotes, and some have characters of several bytes.
 pub fn Herd.assignments(self) -> List<Assignment> {
   all = sorted_assignments(@stays)
-  names = ["North", "Yard, \"east\"", " Pōhatu "]
+  names = ["North", "Yard, \"east\"", "Pōhatu "]
   List.filled_by(all.size, i => Assignment { ..all[i], paddock: "{names[i % names.size]}{i}" })
 }
 

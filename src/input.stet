@@ -4,6 +4,7 @@ import io
 import streams
 import system
 import ./prefix { Prefix }
+import ./records { Named }
 
 // Columns that aren't used may share a name. `read_header` checks the ones that are.
 const csv_options = csv.Options {
@@ -20,7 +21,7 @@ BadLine is Shown {
 // The part of the file that was already joined is no longer the same, or has gained a record.
 pub data InputChanged { file: Text }
 
-pub unique type Input<T> {
+pub unique type Input<T: Named> {
   path: Path,
   file: io.File,
   opened: io.Stat,
@@ -36,12 +37,13 @@ pub unique type Input<T> {
   // Every record that this run has taken.
   pub readonly records: ProofOnly<List<T>> = proof_only([]),
 }
+  claim if @next is some(record) { record.column_with_stray_space() is none }
   claim every method except [advance] {
     identical(@next, old @next) and @taken == old @taken and identical(@records, old @records)
   }
 
 // Opens the file at the record after `taken`, which is empty to start at the first one.
-pub fn open<T: csv.Csv + Owned>(path: Path, taken: Prefix) -> Input<T> {
+pub fn open<T: csv.Csv + Named + Owned>(path: Path, taken: Prefix) -> Input<T> {
   claim if succeeds { result.records.is_empty() }
   claim if succeeds and taken.size > 0 { result.taken == taken }
   claim before io.open(opening) { opening == path }
@@ -78,7 +80,7 @@ fn Input.skip(edit self, taken: Prefix) {
   if @scanned != taken { fail @changed() }
 }
 
-fn Input.read_header<T: csv.Csv + Owned>(edit self) {
+fn Input.read_header<T: csv.Csv + Named + Owned>(edit self) {
   while @rows.names.is_empty() and @read_line() { _ = @parse_line() }
   for column in csv.column_names<T>() {
     count = @rows.names.count(name => name == column)
@@ -88,7 +90,7 @@ fn Input.read_header<T: csv.Csv + Owned>(edit self) {
 }
 
 // Takes `next`, and reads the record after it.
-pub fn Input.advance<T: csv.Csv + Owned>(edit self) {
+pub fn Input.advance<T: csv.Csv + Named + Owned>(edit self) {
   claim if succeeds {
     identical(@records, match old @next {
       some(record) => old @records + [record]
@@ -124,7 +126,12 @@ pub fn Input.advance<T: csv.Csv + Owned>(edit self) {
   @taken = @scanned
   while @read_line() {
     if @parse_line() {
-      @next = @rows.decode<T>() catch e { fail @bad_line(describe(e)) }
+      record = @rows.decode<T>() catch e { fail @bad_line(describe(e)) }
+      if record.column_with_stray_space() is some(column) {
+        fail @bad_line("{column}: can't begin or end with a space, a tab or a no-break space")
+      }
+
+      @next = record
       return
     }
   }

@@ -7,7 +7,7 @@ with Fs, Disk, FileInfo, FileControl = FakeDisk.new()
 const position_header = "collar,time,latitude,longitude\n"
 const assignment_header = "collar,start,expiry,paddock\n"
 
-fn read_all<T: csv.Csv + Owned + Copy>(contents: [u8]) -> List<T> {
+fn read_all<T: csv.Csv + Named + Owned + Copy>(contents: [u8]) -> List<T> {
   io.save("in", contents)
   var input = open<T>("in", Prefix {}), found = List<T>()
   while input.next is some(record) {
@@ -18,7 +18,7 @@ fn read_all<T: csv.Csv + Owned + Copy>(contents: [u8]) -> List<T> {
   found
 }
 
-fn refusal<T: csv.Csv + Owned + Copy>(contents: [u8]) -> Text {
+fn refusal<T: csv.Csv + Named + Owned + Copy>(contents: [u8]) -> Text {
   _ = read_all<T>(contents) catch BadLine(bad) { return "{bad.line}: {bad.reason}" }
   "accepted"
 }

@@ -1,4 +1,5 @@
 // These tests run the real main on a simulated machine.
+import codec
 import server/scenarios {
   CommandResult, check_concurrent, main_host, power_loss, remove_file, read_file, read_file_bytes,
   run_command, start_command, write_file,
@@ -87,12 +88,12 @@ test "names and coordinates are taken exactly as written" with scenarios {
   (start, expiry) = ("2027-01-01T00:00:00Z", "2027-02-01T00:00:00Z")
   with_tool(() => {
     found = records_for(
-      ["C1,{start},-90,180.0", "C1 ,{start},+9e1,-180", "c1,{start},.50,007"],
-      ["C1,{start},{expiry},=North "],
+      ["C1,{start},-90,180.0", "Cow 1,{start},+9e1,-180", "c1,{start},.50,007"],
+      ["C1,{start},{expiry},=North"],
     )
     expect found == [
-      "C1,{start},-90,180.0,assigned,=North ,{start},{expiry}",
-      "C1 ,{start},+9e1,-180,unassigned,,,",
+      "C1,{start},-90,180.0,assigned,=North,{start},{expiry}",
+      "Cow 1,{start},+9e1,-180,unassigned,,,",
       "c1,{start},.50,007,unassigned,,,",
     ]
   })
@@ -341,6 +342,62 @@ test "an unfinished job's inputs may be moved" with scenarios {
 
     expect run_command(status).exit_code == 0
     expect_finishes("join --positions moved-p.csv --assignments moved-a.csv --job job")
+  })
+}
+
+// The release that allowed stray spaces saved these two checkpoints for the files below. The first
+// holds the paddock "North ", and the second, which is the finished job's, holds the collar "C9 ".
+const old_unfinished = "85ad36a3d67ae256e88fff8287abfcfa1f9811f563ddcdc84a18908287abfcfa1f8c9043bc"
+  + "8b157edc183c825d4ece4f01008287abfcfa1f174026983e55346a188382b48f0fa083782f503bd8c6424331c047"
+  + "33621b80ec366b00a1046f15782ff4617bf1464e6f72746820424331621b80ec366b00621b00cb5f6b00f29401e1"
+  + "7cafb5de"
+
+const old_finished = "85ad36a3d67ae256e88fff8287abfcfa1fc3e9163fe3cee4d018e68287abfcfa1f2fbd28ba13"
+  + "9f35a11858825d4ece4f02008287abfcfa1f8ba1cee2909d099418b682b48f0fa083782f503bd8c643433920c047"
+  + "33621b80ec366b00a1046f15782ff4617bf14448696c6c43433920621b80ec366b00621b00cb5f6b0011b3d21d76"
+  + "5ac439"
+
+const old_positions = """
+  collar,time,latitude,longitude
+  C0 ,2027-01-02T00:00:00Z,0,0
+  C1,2027-01-02T00:00:00Z,0,0
+
+  """
+
+const old_assignments = "collar,start,expiry,paddock\n"
+  + "C0 ,2027-01-01T00:00:00Z,2027-02-01T00:00:00Z,Yard\n"
+  + "C1,2027-01-01T00:00:00Z,2027-02-01T00:00:00Z,North \n"
+  + "C9 ,2027-01-01T00:00:00Z,2027-02-01T00:00:00Z,Hill\n"
+
+const old_matches = """
+  collar,time,latitude,longitude,status,paddock,start,expiry
+  C0 ,2027-01-02T00:00:00Z,0,0,assigned,Yard,2027-01-01T00:00:00Z,2027-02-01T00:00:00Z
+  C1,2027-01-02T00:00:00Z,0,0,assigned,North ,2027-01-01T00:00:00Z,2027-02-01T00:00:00Z
+
+  """
+
+fn write_old_job(saved: Str, output_name: Str, records: Str) {
+  write_file("p.csv", old_positions)
+  write_file("a.csv", old_assignments)
+  write_file("job/checkpoint", codec.from_hex(saved) else panic("it isn't hex"))
+  write_file(output_name, records)
+}
+
+test "an old job keeps the stray spaces that it has taken, and takes no more" with scenarios {
+  with_tool(() => {
+    write_old_job(old_unfinished, "job/matches.csv.partial", old_matches.cut_text("C1,").0)
+    expect run_command(status).stdout == "unfinished: 1 joined, 1 assigned, 0 unassigned\n"
+    expect_stops(join, 1, "a.csv, line 4: collar: {stray_space}")
+
+    write_file("a.csv", old_assignments.replace("C9 ", "C9"))
+    expect_joins_to(old_matches, join)
+  })
+}
+
+test "an old job that finished with stray spaces is still finished" with scenarios {
+  with_tool(() => {
+    write_old_job(old_finished, "job/matches.csv", old_matches)
+    expect run_command(each(join, status)) == CommandResult { stdout: both_assigned }
   })
 }
 

@@ -26,6 +26,23 @@ pub data Position { collar: Name, time: Timestamp, latitude: Latitude, longitude
 pub Assignment is csv.Csv
 pub Position is csv.Csv
 
+// A line is bad if one of its names has a stray space. That isn't a rule of Name, since a
+// checkpoint from an earlier release may hold such a name, and still has to open.
+pub trait Named { column_with_stray_space(self) -> Str? }
+
+pub Assignment is Named {
+  fn column_with_stray_space(self) -> Str? {
+    if has_stray_space(@collar) { return "collar" }
+    if has_stray_space(@paddock) { "paddock" } else { none }
+  }
+}
+
+pub Position is Named {
+  fn column_with_stray_space(self) -> Str? {
+    if has_stray_space(@collar) { "collar" } else { none }
+  }
+}
+
 pub type Kind = assignment | position
 
 // A record's place among the records of both files.
