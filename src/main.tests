@@ -159,6 +159,20 @@ test "spaces inside a name stay, and other columns aren't judged" with scenarios
   })
 }
 
+fn cut_warning(name: Str) -> Text {
+  "collars: {name}: the last line has no ending, so check that the file wasn't cut short\n"
+}
+
+test "assignments that end in the middle of a paddock are joined with a warning" with scenarios {
+  with_tool(() => {
+    write_file("p.csv", two_positions)
+    write_file("a.csv", month_in_north.replace("North\n", "Nor"))
+    expect run_command(join)
+      == CommandResult { stdout: both_assigned, stderr: cut_warning("a.csv") }
+    expect (read_file("job/matches.csv") else "").count(",assigned,Nor,") == 2
+  })
+}
+
 test "times are compared to the nanosecond, in any year" with scenarios {
   (first, last) = ("0000-01-01T00:00:00Z", "9999-12-31T23:59:59.999999999Z")
   (start, expiry) = ("2017-01-01T00:00:00.000000001Z", "2017-01-01T00:00:00.000000002Z")
