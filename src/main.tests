@@ -173,6 +173,46 @@ test "assignments that end in the middle of a paddock are joined with a warning"
   })
 }
 
+// What a join of the two inputs has to write to standard error, if it exits with 0.
+fn warnings_due() -> Text {
+  unended = ["p.csv", "a.csv"].filter(name => read_file_bytes(name)?.last() != '\n')
+  unended.map(cut_warning).join("")
+}
+
+test "wherever the inputs are cut, each join that finishes warns of those that end mid-line" (
+  herd: Herd,
+  lost: [u8; 2],
+) with scenarios {
+  (all_positions, all_assignments) = (herd.positions_file(), herd.assignments_file())
+  with_tool(() => {
+    // Most longer cuts would leave a bad line.
+    write_file("p.csv", all_positions.bytes[..all_positions.size - Int(lost[0]) % 8])
+    write_file("a.csv", all_assignments.bytes[..all_assignments.size - Int(lost[1]) % 8])
+    first = run_command(join)
+    if first.exit_code == 0 {
+      expect first.stderr == warnings_due()
+    } else {
+      expect first.exit_code == 1 and first.stderr.lines().size == 1
+    }
+
+    expect run_command(join) == first
+  })
+}
+
+test "each input is warned of by itself, even if it's just a header" with scenarios {
+  endings = ["", "\n", "\r\n", "\n\n"]
+  with_tool(() => {
+    write_file("p.csv", "collar,time,latitude,longitude" + each(endings))
+    write_file("a.csv", "collar,start,expiry,paddock" + each(endings))
+    stdout = "finished: 0 joined, 0 assigned, 0 unassigned\n"
+    for _ in 0..2 {
+      expect run_command(join) == CommandResult { stdout, stderr: warnings_due() }
+    }
+
+    expect run_command(status) == CommandResult { stdout }
+  })
+}
+
 test "times are compared to the nanosecond, in any year" with scenarios {
   (first, last) = ("0000-01-01T00:00:00Z", "9999-12-31T23:59:59.999999999Z")
   (start, expiry) = ("2017-01-01T00:00:00.000000001Z", "2017-01-01T00:00:00.000000002Z")
@@ -253,7 +293,7 @@ test "whatever fails, running it again gives the same file" with scenarios {
 // Runs the job to its end, and expects its output to outlast a power cut.
 fn expect_joins_to(whole: Str, command: Str) {
   stdout = "finished: {examples.counts_in(whole).summary()}\n"
-  expect run_command(command) == CommandResult { stdout }
+  expect run_command(command) == CommandResult { stdout, stderr: warnings_due() }
   power_loss()
   expect read_file("job/matches.csv") == whole
 }
