@@ -6,9 +6,6 @@
   own expiry ends it. That holds for two with the same start too.
 - Should a bad or unsorted line be skipped? The spec doesn't say. Skipping a position would lose a
   record, and skipping an assignment could name the wrong paddock, so the join stops there.
-- Should a last line with no ending be refused? It's accepted, as CSV allows, so an input that was cut
-  short can go unnoticed: a file that ends in `Nor` gives the paddock `Nor`, and not `North`. Only a
-  closing line or a record count in the format would catch a cut between two lines.
 - Should a leap second count as the last instant of its own day? It counts as the next second, so a
   position at 23:59:60 matches an assignment that starts at midnight, and one at 23:59:60.5 makes
   the next, at 00:00:00.2, out of order.
@@ -37,6 +34,8 @@
   ignored, and aren't copied to the output, but their cells have to be valid CSV and UTF-8 too.
 - Blank lines, CR LF, a byte-order mark and a last line with no ending are accepted. A line break
   inside a quoted cell isn't.
+- Whenever `join` exits with 0, even for a job that was already finished, it warns on standard error
+  once for each input whose last byte isn't a line feed, positions first.
 - Collars and paddocks can't be empty, and are taken exactly as written, with their case and any
   spaces inside them. One that begins or ends with a space, a tab or a no-break space (U+00A0) is a bad
   line, quoted or not, and the message names its column. Nothing is trimmed.

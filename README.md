@@ -44,6 +44,9 @@ tab or a no-break space.
 - Of those that started together, the one on the later line wins.
 - Positions with the same collar and time each get a record, in the file's order.
 
+A last line with no ending is accepted, but `join` warns of it when it finishes, since the file may
+have been cut short. A cut between two lines can't be noticed.
+
 ## Stopping and resuming
 The job's folder holds `checkpoint` and `matches.csv.partial`, which becomes `matches.csv` only when
 the job is finished. After every 100,000 input records (`--save-every N`), the output is synced. Then
@@ -89,7 +92,8 @@ Proved, for every input:
 
 Only tested:
 - Reading and writing CSV, with its headers, times and coordinates, and what the commands print. The
-  whole join, from files to output, is compared with two plain joins.
+  whole join, from files to output, is compared with two plain joins. Drawn inputs are cut short, to
+  try the warning.
 - Which names that check refuses, on drawn names, and that jobs saved before there was one still open.
 - That an input is opened at the right record: its first, or the one that was waiting at the saved
   place. And that the output's saved length has just the records counted. The proofs above need both

@@ -28,6 +28,7 @@ pub unique type Input<T: Named> {
   lines: streams.LineReader,
   rows: csv.LineReader,
   pub readonly scanned: Prefix = Prefix {},
+  ends_mid_line: Bool = false,  // The last byte that was scanned isn't a line feed.
 
   // `next` is the first record that hasn't been taken. `taken` stops short of it, so a resumed run
   // reads it again.
@@ -156,6 +157,7 @@ fn Input.read_line(edit self) -> Bool {
 
   if not @file.next_line(edit @lines) { return false }
   @scanned.extend(@lines.line_with_ending())
+  @ends_mid_line = @lines.line_with_ending().last() != '\n'
   true
 }
 
@@ -200,6 +202,11 @@ pub fn Input.fail_if_longer(self) {
   claim fails == (@next is not none)
 
   if @next is not none { fail @changed() }
+}
+
+// Returns the file's name if its last line had no ending. Ask once it's been read to its end.
+pub fn Input.name_if_unended(self) -> Text? {
+  if @ends_mid_line { @file.name } else { none }
 }
 
 pub fn Input.changed(self) -> InputChanged { InputChanged { file: @file.name } }

@@ -81,8 +81,11 @@ pub fn state(folder: Path) -> State {
   State { is_finished: true, progress }
 }
 
+// An input whose last line has no ending is valid CSV, but it may have been cut short.
+pub data Finished { counts: Counts, unended_inputs: List<Text> }
+
 // Runs the job to its end, from wherever it has got to. It's safe to call again after any failure.
-pub fn run(positions: Path, assignments: Path, folder: Path, interval: Interval) -> Counts {
+pub fn run(positions: Path, assignments: Path, folder: Path, interval: Interval) -> Finished {
   claim never uses files except [
     files.read,
     io.make_folders,
@@ -158,10 +161,12 @@ pub fn run(positions: Path, assignments: Path, folder: Path, interval: Interval)
 
   // It only succeeds if the job is finished, and then it gives the counts that were saved.
   claim if succeeds {
-    (io.rename_new returned _ and last save(_, progress) returned _ and result == progress.counts)
+    (io.rename_new returned _
+        and last save(_, progress) returned _
+        and result.counts == progress.counts)
       or (last state returned found
         and found.is_finished
-        and result == found.progress.counts
+        and result.counts == found.progress.counts
         and Merge.fail_if_longer returned _)
   }
 
@@ -176,12 +181,12 @@ pub fn run(positions: Path, assignments: Path, folder: Path, interval: Interval)
   io.sync(folder)
 
   State { is_finished, progress: from } = state(folder)
+  var merging = merge.open(positions, assignments, from)
   if is_finished {
-    merge.open(positions, assignments, from).fail_if_longer()
-    return from.counts
+    merging.fail_if_longer()
+    return Finished { counts: from.counts, unended_inputs: merging.unended_inputs() }
   }
 
-  var merging = merge.open(positions, assignments, from)
   var out = output.open(partial_path(folder), from.output)
   loop {
     invariant every past: History {
@@ -203,5 +208,5 @@ pub fn run(positions: Path, assignments: Path, folder: Path, interval: Interval)
   merging.verify_inputs()
   output.verify(partial_path(folder), out.written)
   io.rename_new(partial_path(folder), finished_path(folder))
-  merging.counts
+  Finished { counts: merging.counts, unended_inputs: merging.unended_inputs() }
 }

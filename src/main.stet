@@ -58,9 +58,13 @@ Status is cli.Cli { job as "--job FOLDER" }
 fn run(command: Command) {
   match command {
     :join(join) => {
-      counts =
+      done =
         job.run(join.positions.path(), join.assignments.path(), join.job.path(), join.save_every)
-      Console.print("finished: {counts.summary()}")
+      for file in done.unended_inputs {
+        warn("{file}: the last line has no ending, so check that the file wasn't cut short")
+      }
+
+      Console.print("finished: {done.counts.summary()}")
     }
     :status(status) => {
       state = job.state(status.job.path())
@@ -69,6 +73,8 @@ fn run(command: Command) {
     }
   }
 }
+
+fn warn(message: Str) { Log.line("collars: {system.unquoted_line(message)}") }
 
 fn report(exit_code: u8, message: Str) -> u8 {
   io.report(exit_code, "collars: {system.unquoted_line(message)}")

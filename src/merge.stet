@@ -123,6 +123,13 @@ pub fn Merge.fail_if_longer(self) {
   @assignments.fail_if_longer()
 }
 
+// Names each input whose last line has no ending, positions first.
+pub fn Merge.unended_inputs(self) -> List<Text> {
+  require @is_done()
+
+  [@positions.name_if_unended(), @assignments.name_if_unended()].filter_map(name => name)
+}
+
 // Takes `interval` records, or as many as are left. A checkpoint has every assignment that the
 // joiner holds, so a batch is at least a tenth as long as that list. Otherwise saving a very deep
 // one could cost far more than joining.
