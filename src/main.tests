@@ -566,6 +566,22 @@ test "a damaged or missing output isn't built on" with scenarios {
   })
 }
 
+const no_output =
+  "job has neither matches.csv nor matches.csv.partial. " + "Put it back, or use a new job folder"
+
+test "a result that was moved away is called missing until it's put back" with scenarios {
+  with_tool(() => {
+    expect_finishes(join)
+    saved = read_file_bytes("job/checkpoint")
+    remove_file("job/matches.csv")
+    for command in [status, join] { expect_stops(command, 3, no_output) }
+    expect job_files.map(name => read_file_bytes(name)) == [saved, none, none]
+
+    write_file("job/matches.csv", matches)
+    for command in [status, join] { expect_finishes(command) }
+  })
+}
+
 test "a finished output that was edited isn't called finished" with scenarios {
   with_tool(() => {
     expect_finishes(join)
