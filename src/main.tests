@@ -768,6 +768,81 @@ test "status can be asked while a join runs" with scenarios {
   })
 }
 
+// What `status` has to say of the files that are in the job's folder now, if none is damaged.
+fn status_due() -> CommandResult {
+  counts = saved_progress().counts.summary()
+  match job_files.map(name => read_file_bytes(name) is not none) {
+    [_, _, true] => CommandResult { stdout: "finished: {counts}\n" }
+    [true, false, false] => CommandResult { exit_code: 3, stderr: "collars: {no_output}\n" }
+    else => CommandResult { stdout: "unfinished: {counts}\n" }
+  }
+}
+
+type Stop = kill | power_cut
+
+test "wherever a join has got to or was stopped, its output is called missing only once it's moved"
+    with scenarios {
+  (stop, last_operation) = (each(Stop.all), 100)
+  operation = each(1..=last_operation)
+  with_tool(() => {
+    write_file("job/notes.txt", "calving\n")
+    (_, while_running) = sim.pause_at_file_operation(
+      operation,
+      1m,
+      () => run_command("{join} --save-every 6"),
+      caller => {
+        answer = run_command(status)
+        expect answer == status_due()
+        if stop is :kill { sim.kill(caller) } else { power_loss() }
+        answer
+      },
+    )
+
+    if operation == last_operation { expect while_running is none }  // So none was left out.
+    stopped = run_command(status)
+    expect stopped == status_due()
+    expect while_running?.exit_code != 3 and stopped.exit_code != 3
+
+    saved = read_file_bytes("job/checkpoint") else return
+    name = if stopped.stdout == finished { "job/matches.csv" } else { "job/matches.csv.partial" }
+    records = read_file_bytes(name) else panic("there's no output")
+    remove_file(name)
+    for command in [status, join] { expect_stops(command, 3, no_output) }
+    expect job_files.map(file => read_file_bytes(file)) == [saved, none, none]
+
+    write_file(name, records)
+    expect run_command(status) == stopped
+    expect_finishes(join)
+  })
+}
+
+type Milestone = folder | output | checkpoint | end
+
+fn Milestone.reach(self) {
+  match self {
+    :folder => write_file("job/notes.txt", "calving\n")
+    :output => write_file("job/matches.csv.partial", "collar,ti")
+    :checkpoint => stop_partway()
+    :end => expect_finishes(join)
+  }
+}
+
+test "a job that moves on while status looks at it isn't called missing or damaged" with scenarios {
+  (from, to, last_operation) = (each(Milestone.all), each(Milestone.all), 20)
+  if Int(to) <= Int(from) { return }
+  operation = each(1..=last_operation)
+  with_tool(() => {
+    from.reach()
+    earlier = status_due()
+    (answer, moved) =
+      sim.pause_at_file_operation(operation, 1m, () => run_command(status), _ => to.reach())
+
+    if operation == last_operation { expect moved is none }  // So none was left out.
+    is_between = answer.exit_code == 0 and answer.stdout.starts_with("unfinished: ")
+    expect answer == earlier or answer == status_due() or is_between
+  })
+}
+
 test "progress is saved, less and less often, while assignments nest deeper" with scenarios {
   nested = List.filled_by(100, i => examples.assignment("C0", i, 1000 - i, "North"))
   with_tool(() => {
