@@ -14,7 +14,7 @@
 - Should a `matches.csv.partial` with no checkpoint be refused? It's taken for the work of a run that
   was killed early, and is overwritten. If it's a link to another file in the folder, that file is.
 - Should `status` check an unfinished job's files? It doesn't, so it says `unfinished` of a folder
-  that was never a job, and of a finished job whose `matches.csv` was moved away.
+  that was never a job.
 
 ## Rules that must always hold
 1. Every position gets exactly one record, in the order of the positions file.
@@ -28,6 +28,8 @@
 6. A file that looks finished is finished and right. Bad input, input that changed under a job, or a
    damaged job stops the join with a message.
 7. The join never takes a line whose collar or paddock has a space at either end.
+8. Once a job has begun its output, `status` never calls it missing or damaged unless it is: not while
+   the join runs, not as it finishes, and not after a kill or a power cut.
 
 ## Other rules
 - Columns are found by name, in any order, and one that's used can't be there twice. Other columns are
@@ -61,7 +63,9 @@
   it's refused with exit code 3.
 - A `matches.csv` that's already there is never replaced. A `matches.csv.partial` with no checkpoint
   is started again.
+- If a folder has a readable checkpoint, and neither `matches.csv` nor `matches.csv.partial`, both
+  commands change nothing and exit with 3, until the file is put back.
 - `--save-every` never affects the output, and may differ between runs. While the join holds more than
   ten times that many overlapping assignments, it saves once in a tenth of their number of records.
-- `status` counts only what has been saved, and works while a join runs. It checks the output only of
+- `status` counts only what has been saved, and works while a join runs. It reads the output only of
   a finished job, and never looks at the inputs.

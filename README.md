@@ -60,7 +60,7 @@ once more before the output is renamed.
 | 0 | The job is finished, or `status` has answered. |
 | 1 | A line is bad or out of order. Mend it, and run the command again. |
 | 2 | An option is wrong, a file can't be read or written, or an input changed during this run. |
-| 3 | What was already joined has changed, or the job is damaged. Put it back, or use a new folder. |
+| 3 | What was already joined has changed, or the job is damaged or its output is missing. Put it back, or use a new folder. |
 | 4 | Another run has this job. |
 
 Ten million positions (480 MB in, 1 GB out) took about 8 seconds and under 15 MB of memory. Memory

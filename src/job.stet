@@ -16,6 +16,9 @@ pub type Interval = Int where it >= 1, "must be at least 1"
 // The checkpoint can't be read, or there's a finished output without one.
 pub data CheckpointLost { file: Text }
 
+// There's a checkpoint, but no output under either of its names.
+pub data OutputMissing { folder: Text }
+
 // Another run has the job.
 pub data Busy {}
 
@@ -54,8 +57,9 @@ fn save(folder: Path, progress: Checkpoint) {
 
 pub data State { is_finished: Bool, progress: Checkpoint }
 
-// This needs no lock. It looks for the finished file first, since the checkpoint never changes once
-// that's there.
+// This needs no lock, because of the order in which it looks. The checkpoint never changes once the
+// finished file is there. Before that, the partial file is there from before the first checkpoint
+// until it's renamed.
 pub fn state(folder: Path) -> State {
   claim never uses files except [files.read]
 
@@ -78,7 +82,13 @@ pub fn state(folder: Path) -> State {
 
   if not io.exists(folder) { fail io.error(folder, :missing) }
   if not io.exists(finished_path(folder)) {
-    return State { is_finished: false, progress: load(folder) else checkpoint.beginning() }
+    saved = load(folder)
+    if saved is none or io.exists(partial_path(folder)) {
+      return State { is_finished: false, progress: saved else checkpoint.beginning() }
+    }
+
+    // A join may have renamed it since the first look.
+    if not io.exists(finished_path(folder)) { fail OutputMissing { folder: folder.display() } }
   }
 
   progress = load(folder) else fail CheckpointLost { file: checkpoint_path(folder).display() }

@@ -4,7 +4,7 @@ import csv
 import io
 import system
 import ./input { BadLine, InputChanged }
-import ./job { Busy, CheckpointLost, InputIsOutput }
+import ./job { Busy, CheckpointLost, InputIsOutput, OutputMissing }
 import ./joiner { Joiner }
 import ./output { Output, OutputChanged }
 import ./records { has_stray_space }
@@ -92,6 +92,11 @@ fn main() -> u8 {
       InputChanged(changed) => cannot_resume("{changed.file} isn't the file that this job joined")
       OutputChanged(changed) => cannot_resume("{changed.file} isn't the file that this job wrote")
       CheckpointLost(lost) => cannot_resume("{lost.file} is missing or damaged")
+      OutputMissing(missing) => report(
+        3,
+        "{missing.folder} has neither matches.csv nor matches.csv.partial. "
+          + "Put it back, or use a new job folder",
+      )
       io.Error(failure) => report(2, failure.unquoted())
     }
   }

@@ -556,12 +556,11 @@ test "a finished job doesn't pass for the join of longer inputs" with scenarios 
   })
 }
 
-test "a damaged or missing output isn't built on" with scenarios {
+test "a damaged output isn't built on" with scenarios {
   name = "job/matches.csv.partial"
   with_tool(() => {
     stop_partway()
-    damage = each(some(partial_output().replace("Yard", "Yurt")), some("collar"), none)
-    if damage is some(damaged) { write_file(name, damaged) } else { remove_file(name) }
+    write_file(name, each(partial_output().replace("Yard", "Yurt"), "collar"))
     expect_cannot_resume("{name} isn't the file that this job wrote")
   })
 }
@@ -569,16 +568,17 @@ test "a damaged or missing output isn't built on" with scenarios {
 const no_output =
   "job has neither matches.csv nor matches.csv.partial. " + "Put it back, or use a new job folder"
 
-test "a result that was moved away is called missing until it's put back" with scenarios {
+test "an output that was moved away is called missing until it's put back" with scenarios {
+  name = each("job/matches.csv", "job/matches.csv.partial")
   with_tool(() => {
-    expect_finishes(join)
-    saved = read_file_bytes("job/checkpoint")
-    remove_file("job/matches.csv")
+    if name == "job/matches.csv" { expect_finishes(join) } else { stop_partway() }
+    (saved, records) = (read_file_bytes("job/checkpoint"), read_file(name) else "")
+    remove_file(name)
     for command in [status, join] { expect_stops(command, 3, no_output) }
-    expect job_files.map(name => read_file_bytes(name)) == [saved, none, none]
+    expect job_files.map(file => read_file_bytes(file)) == [saved, none, none]
 
-    write_file("job/matches.csv", matches)
-    for command in [status, join] { expect_finishes(command) }
+    write_file(name, records)
+    for command in [join, status] { expect_finishes(command) }
   })
 }
 
