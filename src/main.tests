@@ -752,6 +752,24 @@ test "status says what has been saved" with scenarios {
   })
 }
 
+test "status says that the wrong folder has no job in it, and join can start one there"
+    with scenarios {
+  with_tool(() => {
+    write_file("photos/notes.txt", "calving\n")
+    expect_stops("status --job photos", 2, "photos has no job in it")
+    expect run_command(join.replace("--job job", "--job photos")).stdout == finished
+    expect read_file("photos/notes.txt") == "calving\n"
+  })
+}
+
+test "a folder with only an unfinished output is a job that has saved nothing" with scenarios {
+  with_tool(() => {
+    write_file("job/matches.csv.partial", "collar,ti")
+    stdout = "unfinished: 0 joined, 0 assigned, 0 unassigned\n"
+    expect run_command(status) == CommandResult { stdout }
+  })
+}
+
 test "status can be asked while a join runs" with scenarios {
   with_tool(() => {
     stop_partway()
