@@ -75,10 +75,8 @@ pub fn state(folder: Path) -> State {
     output.verify(finished_path(folder), result.progress.output) returned _
   }
 
-  // One that has saved progress is only called unfinished if its output was seen.
-  claim if succeeds and not result.is_finished {
-    io.exists(partial_path(folder)) returned true or last load returned none
-  }
+  // It's only called unfinished if its output was seen.
+  claim if succeeds and not result.is_finished { io.exists(partial_path(folder)) returned true }
 
   if not io.exists(folder) { fail io.error(folder, :missing) }
   if not io.exists(finished_path(folder)) {

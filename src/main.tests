@@ -791,6 +791,10 @@ fn status_due() -> CommandResult {
   counts = saved_progress().counts.summary()
   match job_files.map(name => read_file_bytes(name) is not none) {
     [_, _, true] => CommandResult { stdout: "finished: {counts}\n" }
+    [false, false, false] => CommandResult {
+      exit_code: 2,
+      stderr: "collars: job has no job in it\n",
+    }
     [true, false, false] => CommandResult { exit_code: 3, stderr: "collars: {no_output}\n" }
     else => CommandResult { stdout: "unfinished: {counts}\n" }
   }
