@@ -13,8 +13,6 @@
   `=North` would be run as a formula. Escaping it would change the name for programs.
 - Should a `matches.csv.partial` with no checkpoint be refused? It's taken for the work of a run that
   was killed early, and is overwritten. If it's a link to another file in the folder, that file is.
-- Should `status` check an unfinished job's files? It doesn't, so it says `unfinished` of a folder
-  that was never a job.
 
 ## Rules that must always hold
 1. Every position gets exactly one record, in the order of the positions file.
@@ -69,3 +67,6 @@
   ten times that many overlapping assignments, it saves once in a tenth of their number of records.
 - `status` counts only what has been saved, and works while a join runs. It reads the output only of
   a finished job, and never looks at the inputs.
+- `status` exits with 2 if a folder has none of `checkpoint`, `matches.csv.partial` and `matches.csv`,
+  as when a join stopped before it began its output. With only `matches.csv.partial`, the job is
+  unfinished, with counts of 0. `join` starts a job in any folder.

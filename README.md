@@ -59,7 +59,7 @@ once more before the output is renamed.
 |-|-|
 | 0 | The job is finished, or `status` has answered. |
 | 1 | A line is bad or out of order. Mend it, and run the command again. |
-| 2 | An option is wrong, a file can't be read or written, or an input changed during this run. |
+| 2 | An option is wrong, a file can't be read or written, an input changed during this run, or `status` found no job. |
 | 3 | What was already joined has changed, or the job is damaged or its output is missing. Put it back, or use a new folder. |
 | 4 | Another run has this job. |
 
@@ -89,6 +89,7 @@ Proved, for every input:
   length. It only starts from the beginning if there's no checkpoint.
 - The output gets its final name only after a save with both inputs at their ends, and after the
   checks of all three files have passed.
+- A job is only found to be unfinished if its `matches.csv.partial` was seen.
 
 Only tested:
 - Reading and writing CSV, with its headers, times and coordinates, and what the commands print. The
@@ -102,6 +103,9 @@ Only tested:
   operations, on fixed and drawn inputs, and on an output that's flushed between checkpoints.
   test/kill.py kills the real program up to 31 times, and test/large.sh resumes a job that holds
   900,000 assignments.
+- That `status` calls an output missing, or a folder no job, only when that's so. It's asked before each
+  file operation of a join, and after a kill or a power cut there, and a job moves on before each of
+  its own.
 - That the lock keeps a second run out, that changed or damaged files are noticed, how often progress
   is saved, and that a join comes to an end. Inputs are changed before each file operation of a run,
   and gain a record between runs.

@@ -55,7 +55,9 @@ fn save(folder: Path, progress: Checkpoint) {
   io.save(checkpoint_path(folder), checkpoint.encode(progress))
 }
 
-pub data State { is_finished: Bool, progress: Checkpoint }
+pub type Stage = no_job | unfinished | finished
+
+pub data State { stage: Stage, progress: Checkpoint }
 
 // This needs no lock, because of the order in which it looks. The checkpoint never changes once the
 // finished file is there. Before that, the partial file is there from before the first checkpoint
@@ -71,27 +73,32 @@ pub fn state(folder: Path) -> State {
   }
 
   // A job is only called finished once its whole output has been checked against that.
-  claim if succeeds and result.is_finished {
+  claim if succeeds and result.stage is :finished {
     output.verify(finished_path(folder), result.progress.output) returned _
   }
 
   // It's only called unfinished if its output was seen.
-  claim if succeeds and not result.is_finished { io.exists(partial_path(folder)) returned true }
+  claim if succeeds and result.stage is :unfinished {
+    io.exists(partial_path(folder)) returned true
+  }
 
   if not io.exists(folder) { fail io.error(folder, :missing) }
   if not io.exists(finished_path(folder)) {
     saved = load(folder)
-    if saved is none or io.exists(partial_path(folder)) {
-      return State { is_finished: false, progress: saved else checkpoint.beginning() }
+    if io.exists(partial_path(folder)) {
+      return State { stage: :unfinished, progress: saved else checkpoint.beginning() }
     }
 
     // A join may have renamed it since the first look.
-    if not io.exists(finished_path(folder)) { fail OutputMissing { folder: folder.display() } }
+    if not io.exists(finished_path(folder)) {
+      if saved is not none { fail OutputMissing { folder: folder.display() } }
+      return State { stage: :no_job, progress: checkpoint.beginning() }
+    }
   }
 
   progress = load(folder) else fail CheckpointLost { file: checkpoint_path(folder).display() }
   output.verify(finished_path(folder), progress.output)
-  State { is_finished: true, progress }
+  State { stage: :finished, progress }
 }
 
 // An input whose last line has no ending is valid CSV, but it may have been cut short.
@@ -178,7 +185,7 @@ pub fn run(positions: Path, assignments: Path, folder: Path, interval: Interval)
         and last save(_, progress) returned _
         and result.counts == progress.counts)
       or (last state returned found
-        and found.is_finished
+        and found.stage is :finished
         and result.counts == found.progress.counts
         and Merge.fail_if_longer returned _)
   }
@@ -193,9 +200,9 @@ pub fn run(positions: Path, assignments: Path, folder: Path, interval: Interval)
   // The last run may have been killed between a rename and its sync, and this one builds on that.
   io.sync(folder)
 
-  State { is_finished, progress: from } = state(folder)
+  State { stage, progress: from } = state(folder)
   var merging = merge.open(positions, assignments, from)
-  if is_finished {
+  if stage is :finished {
     merging.fail_if_longer()
     return Finished { counts: from.counts, unended_inputs: merging.unended_inputs() }
   }

@@ -55,6 +55,9 @@ Join is cli.Cli {
 
 Status is cli.Cli { job as "--job FOLDER" }
 
+// `status` was asked about a folder that has none of a job's files.
+data NoJob { folder: Text }
+
 fn run(command: Command) {
   match command {
     :join(join) => {
@@ -68,8 +71,8 @@ fn run(command: Command) {
     }
     :status(status) => {
       state = job.state(status.job.path())
-      label = if state.is_finished { "finished" } else { "unfinished" }
-      Console.print("{label}: {state.progress.counts.summary()}")
+      if state.stage is :no_job { fail NoJob { folder: status.job.path().display() } }
+      Console.print("{state.stage.name}: {state.progress.counts.summary()}")
     }
   }
 }
@@ -88,6 +91,7 @@ fn main() -> u8 {
     return match e {
       BadLine(bad) => report(1, bad.text())
       InputIsOutput(same) => report(2, "{same.file} is this job's output, so it can't be an input")
+      NoJob(empty) => report(2, "{empty.folder} has no job in it")
       Busy(_) => report(4, "this job is already running")
       InputChanged(changed) => cannot_resume("{changed.file} isn't the file that this job joined")
       OutputChanged(changed) => cannot_resume("{changed.file} isn't the file that this job wrote")

@@ -44,7 +44,13 @@ def join(job, save_every):
 
 
 def saved_positions(job):
-    return int(subprocess.check_output([PROGRAM, "status", "--job", job]).split()[1])
+    had_begun = bool(os.listdir(job))
+    status = subprocess.run([PROGRAM, "status", "--job", job], capture_output=True, text=True)
+    if not had_begun and status.returncode == 2:
+        assert (status.stdout, status.stderr) == ("", f"collars: {job} has no job in it\n")
+        return 0
+    assert status.returncode == 0, status.stderr
+    return int(status.stdout.split()[1])
 
 
 def size(path):
