@@ -1,18 +1,7 @@
 # Notes
 
 ## Open questions
-- Should a later assignment that replaces an earlier one cancel it for good? The spec says that an
-  older one applies again when a short one lapses, so nothing ever cancels an assignment: only its
-  own expiry ends it. That holds for two with the same start too.
-- Should a bad or unsorted line be skipped? The spec doesn't say. Skipping a position would lose a
-  record, and skipping an assignment could name the wrong paddock, so the join stops there.
-- Should a leap second count as the last instant of its own day? It counts as the next second, so a
-  position at 23:59:60 matches an assignment that starts at midnight, and one at 23:59:60.5 makes
-  the next, at 00:00:00.2, out of order.
-- Will people open the output in a spreadsheet? It's written for programs, so a paddock such as
-  `=North` would be run as a formula. Escaping it would change the name for programs.
-- Should a `matches.csv.partial` with no checkpoint be refused? It's taken for the work of a run that
-  was killed early, and is overwritten. If it's a link to another file in the folder, that file is.
+None.
 
 ## Rules that must always hold
 1. Every position gets exactly one record, in the order of the positions file.
@@ -41,13 +30,16 @@
   line, quoted or not, and the message names its column. Nothing is trimmed.
 - What a job has already taken isn't judged again. So one that an earlier release began may have such
   a name in its records, and goes on matching an assignment that it took with one.
-- The output doesn't escape a name that a spreadsheet would take for a formula.
+- Names aren't escaped for spreadsheets, so one such as `=North` may be taken for a formula.
 - A latitude is a number from -90 to 90, and a longitude from -180 to 180. Both are copied as written.
-- Times are compared to the nanosecond, and further digits are dropped. A leap second counts as the
-  first second of the next minute. A time has to fall in the years 0 to 9999 in UTC, so
-  `9999-12-31T23:59:59-07:00` is a bad line.
+- Times are compared to the nanosecond, and further digits are dropped. A time has to fall in the
+  years 0 to 9999 in UTC, so `9999-12-31T23:59:59-07:00` is a bad line.
+- A leap second counts as the next second. So a position at 23:59:60 matches an assignment that starts
+  at midnight, and one at 23:59:60.5 makes the next, at 00:00:00.2, out of order.
 - Every assignment needs an expiry. One that's before the start is a bad line, and one that equals
   the start is never in force.
+- Only its own expiry ends an assignment. A later one never cancels it, even with the same start.
+- A bad or unsorted line stops the join, and is never skipped.
 - The assignments are read to their end, so a bad line stops the join even if no position needs it.
 - Inputs have to be regular files, and can't be the job's own unfinished output. One that's written
   to, replaced, moved or removed while the join runs stops it with exit code 2.
@@ -59,8 +51,9 @@
   that was already taken from the other, is refused with exit code 3.
 - Running a finished job again checks its files and changes nothing. If an input has gained records,
   it's refused with exit code 3.
-- A `matches.csv` that's already there is never replaced. A `matches.csv.partial` with no checkpoint
-  is started again.
+- A `matches.csv` that's already there is never replaced.
+- `matches.csv.partial` belongs to the job, so one with no checkpoint is overwritten. If it's a link to
+  another file in the folder, that file is.
 - If a folder has a readable checkpoint, and neither `matches.csv` nor `matches.csv.partial`, both
   commands change nothing and exit with 3, until the file is put back.
 - `--save-every` never affects the output, and may differ between runs. While the join holds more than
