@@ -24,7 +24,8 @@ None.
 - Blank lines, CR LF, a byte-order mark and a last line with no ending are accepted. A line break
   inside a quoted cell isn't.
 - Whenever `join` exits with 0, even for a job that was already finished, it warns on standard error
-  once for each input whose last byte isn't a line feed, positions first.
+  once for each input whose last byte isn't a line feed, positions first. Adding to that line once it's
+  been taken, even just its ending, changes what was joined, so the job is then refused with exit code 3.
 - Collars and paddocks can't be empty, and are taken exactly as written, with their case and any
   spaces inside them. One that begins or ends with a space, a tab or a no-break space (U+00A0) is a bad
   line, quoted or not, and the message names its column. Nothing is trimmed.

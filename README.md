@@ -45,7 +45,8 @@ tab or a no-break space.
 - Positions with the same collar and time each get a record, in the file's order.
 
 A last line with no ending is accepted, but `join` warns of it when it finishes, since the file may
-have been cut short. A cut between two lines can't be noticed.
+have been cut short. If it was, join the whole file in a new job folder. A cut between two lines can't
+be noticed.
 
 ## Stopping and resuming
 The job's folder holds `checkpoint` and `matches.csv.partial`, which becomes `matches.csv` only when
