@@ -17,6 +17,11 @@ None.
 7. The join never takes a line whose collar or paddock has a space at either end.
 8. Once a job has begun its output, `status` never calls it missing or damaged unless it is: not while
    the join runs, not as it finishes, and not after a kill or a power cut.
+9. Every record that `prepare` reads is in OUT once, or is counted as repeated or without a fix. OUT
+   has no other record.
+10. `join` accepts OUT, and preparing never changes which assignment wins a tie.
+11. However `prepare` is stopped, even by a power cut, a new OUT is absent or whole, and no input is
+    changed.
 
 ## Other rules
 - Columns are found by name, in any order, and one that's used can't be there twice. Other columns are
@@ -64,3 +69,23 @@ None.
 - `status` exits with 2 if a folder has none of `checkpoint`, `matches.csv.partial` and `matches.csv`,
   as when a join stopped before it began its output. With only `matches.csv.partial`, the job is
   unfinished, with counts of 0. `join` starts a job in any folder.
+
+### Preparing
+- Each FILE is judged by the rules above for lines and cells, and has to be a regular file. One that's
+  named twice is read twice.
+- A line of only commas is blank however many it has, even before the header. A line with a space or a
+  quote among them isn't.
+- A coordinate is empty if its cell is, quoted or not. A position with no fix still needs a good collar
+  and time, and is never a repeat.
+- Two positions have the same instant if they agree to the nanosecond, in any zone. `-43.5` and `-43.50`
+  are different coordinates. Of a position and its repeats, the first is kept.
+- A bad header counts as one bad line, and the rest of that FILE is skipped. An empty FILE has one.
+- An input that can't be read, or that's written to, replaced, moved or removed at any time before the
+  last check of the inputs, gives exit code 2, and then no bad line is named. Bad lines give exit code 1
+  even if OUT is already there.
+- The warning about a last line with no ending is only given by a run that succeeds.
+- An OUT that's already there is compared byte for byte, and never changed. A link to the right
+  contents will do. One that leads to an input, as any other name of an input, gives exit code 2.
+- OUT's folder has to exist, and be writable, even if OUT is already there.
+- The folder `OUT.preparing` belongs to `prepare`, which removes all that's in it. If an input is in
+  there, or that name is a file or a link, the run exits with 2 and removes nothing.
