@@ -6,7 +6,7 @@ import system
 import ./prefix { Prefix }
 import ./records { Named }
 
-// Columns that aren't used may share a name. `read_header` checks the ones that are.
+// Columns that aren't used may share a name. `check_header` checks the ones that are.
 const csv_options = csv.Options {
   header_rules: csv.HeaderRules { duplicate_names: :first },
   max_row_bytes: system.no_limit,
@@ -52,6 +52,23 @@ pub fn open<T: csv.Csv + Named + Owned>(path: Path, taken: Prefix) -> Input<T> {
   // It reads just one record ahead, so `next` is the one at that place.
   claim if succeeds { Input.advance.calls.size == 1 }
 
+  var input = at_start<T>(path)
+  while input.rows.names.is_empty() and input.read_line() { _ = input.parse_line() }
+  input.check_header()
+  if taken.size > 0 { input.skip(taken) }
+  input.advance()
+  input
+}
+
+// Opens a file for `prepare`, which goes on by `read_row`, and so can carry on after a bad line.
+pub fn open_download<T: csv.Csv + Named + Owned>(path: Path) -> Input<T> {
+  var input = at_start<T>(path)
+  while input.rows.names.is_empty() and input.read_line() { _ = input.parse_download_line() }
+  input.check_header()
+  input
+}
+
+fn at_start<T: Named + Owned>(path: Path) -> Input<T> {
   file = io.open(path)
   opened = file.stat()
   if opened.kind is :folder { fail file.error(:is_folder) }
@@ -59,18 +76,13 @@ pub fn open<T: csv.Csv + Named + Owned>(path: Path, taken: Prefix) -> Input<T> {
   // A pipe can't be read again after a crash.
   if opened.kind is not :file { fail file.error(:not_file) }
 
-  var input = Input<T> {
+  Input<T> {
     path,
     file,
     opened,
     lines: streams.LineReader.new(system.no_limit),
     rows: csv.named_line_reader_with(csv_options),
   }
-
-  input.read_header()
-  if taken.size > 0 { input.skip(taken) }
-  input.advance()
-  input
 }
 
 // This goes by whole lines, so it also notices a last line that had no ending and has since grown.
@@ -81,8 +93,7 @@ fn Input.skip(edit self, taken: Prefix) {
   if @scanned != taken { fail @changed() }
 }
 
-fn Input.read_header<T: csv.Csv + Named + Owned>(edit self) {
-  while @rows.names.is_empty() and @read_line() { _ = @parse_line() }
+fn Input.check_header<T: csv.Csv + Named + Owned>(self) {
   for column in csv.column_names<T>() {
     count = @rows.names.count(name => name == column)
     if count == 0 { fail @bad_line("expected a header with a {column} column") }
@@ -127,15 +138,31 @@ pub fn Input.advance<T: csv.Csv + Named + Owned>(edit self) {
   @taken = @scanned
   while @read_line() {
     if @parse_line() {
-      record = @rows.decode<T>() catch e { fail @bad_line(describe(e)) }
-      if record.column_with_stray_space() is some(column) {
-        fail @bad_line("{column}: can't begin or end with a space, a tab or a no-break space")
-      }
-
-      @next = record
+      @next = decode_row<T, T>(self)
       return
     }
   }
+}
+
+// Moves to a download's next row, or returns false at its end.
+pub fn Input.read_row(edit self) -> Bool {
+  while @read_line() {
+    if @parse_download_line() { return true }
+  }
+
+  false
+}
+
+pub fn Input.has_empty_cell(self, column: Str) -> Bool { @rows.get(column) == "" }
+
+// Judges the current row as a record of type R, which may have fewer columns than T.
+pub fn decode_row<R: csv.Csv + Named + Owned, T: Named>(input: Input<T>) -> R {
+  record = input.rows.decode<R>() catch e { fail input.bad_line(describe(e)) }
+  if record.column_with_stray_space() is some(column) {
+    fail input.bad_line("{column}: can't begin or end with a space, a tab or a no-break space")
+  }
+
+  record
 }
 
 fn describe(problem: csv.RecordError) -> Text {
@@ -182,6 +209,17 @@ fn Input.parse_line(edit self) -> Bool {
     :need_input => false
     :invalid(kind) => fail @bad_line("{kind.message()}")
   }
+}
+
+// In a download, a line of only commas is blank too.
+fn Input.parse_download_line(edit self) -> Bool {
+  line = @lines.line()
+  cells = if @lines.number == 1 { line.strip_prefix("\u{feff}") else line } else { line }
+  if not cells.all(byte => byte == ',') { return @parse_line() }
+
+  // The CSV reader still has to count the line, since it drops a byte-order mark only in its first.
+  _ = @rows.add_line("\n")
+  false
 }
 
 // If the file was written to while it was open, what was read may be a mix of two versions. This

@@ -23,6 +23,9 @@ pub data Assignment { collar: Name, start: Timestamp, expiry: Timestamp, paddock
 
 pub data Position { collar: Name, time: Timestamp, latitude: Latitude, longitude: Longitude }
 
+// A record of either kind.
+pub type Row = assignment(Assignment) | position(Position)
+
 pub Assignment is csv.Csv
 pub Position is csv.Csv
 
