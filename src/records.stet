@@ -1,4 +1,5 @@
 // What the two input files hold, and the order in which the join takes their records.
+import bytes { Bytes }
 import csv
 import time { Timestamp }
 
@@ -26,6 +27,7 @@ pub data Position { collar: Name, time: Timestamp, latitude: Latitude, longitude
 // A record of either kind.
 pub type Row = assignment(Assignment) | position(Position)
 
+pub Row is Bytes
 pub Assignment is csv.Csv
 pub Position is csv.Csv
 
@@ -54,6 +56,13 @@ pub data Key { collar: Str, time: Timestamp, kind: Kind }
 pub fn Assignment.key(self) -> Key { Key { collar: @collar, time: @start, kind: :assignment } }
 
 pub fn Position.key(self) -> Key { Key { collar: @collar, time: @time, kind: :position } }
+
+pub fn Row.key(self) -> Key {
+  match self {
+    :assignment(assignment) => assignment.key()
+    :position(position) => position.key()
+  }
+}
 
 // An assignment is in force from the instant that it starts, so it goes before a position that has
 // the same time.

@@ -1,0 +1,81 @@
+// A run is a work file of sorted records. It's never read after a crash, so it isn't synced.
+//
+// It's a series of blocks, of which only the last is empty. Each is its size, its CRC-64, and then
+// its entries.
+import bytes { Bytes }
+import crc
+import io
+import ./records { Row }
+
+// `number` counts the records that were read before this one, in any file.
+pub data Entry { row: Row, number: Size }
+
+pub Entry is Bytes
+
+pub fn Entry.is_before(self, other: Entry) -> Bool {
+  (key, other_key) = (@row.key(), other.row.key())
+  if key == other_key { @number < other.number } else { key.is_before(other_key) }
+}
+
+// Roughly what an entry takes in memory, besides its text.
+const entry_bytes = 256
+
+pub fn Entry.memory_bytes(self) -> Int {
+  entry_bytes + match @row {
+    :assignment(it) => it.collar.size + it.paddock.size
+    :position(it) => it.collar.size + it.latitude.size + it.longitude.size
+  }
+}
+
+// A reader holds one block in memory, which is about this much.
+const block_bytes = 256 << 10
+const header_size = 16
+
+pub unique type RunWriter { file: io.File, block: List<Entry> = [], held_bytes: Int = 0 }
+
+pub fn create(path: Path) -> RunWriter { RunWriter { file: io.create_new(path, replacing: none) } }
+
+pub fn RunWriter.add(edit self, take entry: Entry) {
+  @held_bytes += entry.memory_bytes()
+  @block.push(entry)
+  if @held_bytes >= block_bytes { @write_block() }
+}
+
+pub fn RunWriter.finish(take self) {
+  if not @block.is_empty() { @write_block() }
+  @write_block()
+  (take @file).close()
+}
+
+fn RunWriter.write_block(edit self) {
+  body = bytes.encode(@block)
+  @file.add(concat([u64(body.size).le_bytes(), crc.crc64(0, body).le_bytes(), body]))
+  @block.clear()
+  @held_bytes = 0
+}
+
+// `waiting` is the rest of the current block, with the next entry last.
+pub unique type RunReader { file: io.File, at: Int = 0, waiting: List<Entry> = [] }
+
+pub fn open(path: Path) -> RunReader { RunReader { file: io.open(path) } }
+
+// Returns none at the end of the run, and then mustn't be called again.
+pub fn RunReader.next(edit self) -> Entry? {
+  if @waiting.is_empty() {
+    @waiting = @read_block() else fail @file.error(:changed)
+    @waiting.reverse()
+  }
+
+  @waiting.pop()
+}
+
+// Returns none if the file was damaged or cut short.
+fn RunReader.read_block(edit self) -> List<Entry>? {
+  header = try @file.read_exact(@at, header_size)
+  size = try Size.of(try header.le64(0))
+  if size > @file.size() { return none }
+  body = try @file.read_exact(@at + header_size, size)
+  if header.le64(8) != crc.crc64(0, body) { return none }
+  @at += header_size + size
+  bytes.try_decode<List<Entry>>(body)
+}

@@ -1,0 +1,87 @@
+// Sorts any number of records in a fixed amount of memory. Each batch is sorted and written as a
+// run, and then the runs are merged. Records that tie keep their order, since each carries its
+// number.
+import io
+import ./records { Row }
+import ./runs { Entry, RunReader }
+
+pub data Limits {
+  batch_bytes: Int = 32 << 20,
+  open_runs: Int = 64,  // how many runs are merged at once
+} where open_runs >= 2
+
+pub unique type Sorter {
+  folder: Path,
+  limits: Limits,
+  pub readonly count: Size = 0,
+  batch: List<Entry> = [],
+  held_bytes: Int = 0,
+
+  // The runs that are on the disk are numbered `first_run..next_run`.
+  first_run: Size = 0,
+  next_run: Size = 0,
+}
+
+// Its runs go in `folder`, which has to be empty.
+pub fn Sorter.new(folder: Path, limits: Limits) -> Sorter { Sorter { folder, limits } }
+
+pub fn Sorter.add(edit self, take row: Row) {
+  entry = Entry { row, number: @count }
+  @count += 1
+  @held_bytes += entry.memory_bytes()
+  @batch.push(entry)
+  if @held_bytes >= @limits.batch_bytes { @write_batch() }
+}
+
+// Passes on every entry, in order.
+pub fn Sorter.finish<E>(take self, handle: fn(take Entry) fails E | io.Error) {
+  @write_batch()
+  while @next_run - @first_run > @limits.open_runs {
+    // It merges no more runs than it has to, so most records are only written once.
+    excess = @next_run - @first_run - @limits.open_runs
+    var run = runs.create(@run_path(@next_run))
+    @merge_oldest(min(excess + 1, @limits.open_runs), entry => run.add(entry))
+    run.finish()
+    @next_run += 1
+  }
+
+  @merge_oldest(@next_run - @first_run, handle)
+}
+
+fn Sorter.run_path(self, number: Size) -> Path { "{@folder}/run-{number}" }
+
+fn Sorter.write_batch(edit self) {
+  var batch = replace(edit @batch, [])
+  batch.sort_with(Entry.is_before)
+  var run = runs.create(@run_path(@next_run))
+  for entry in take batch { run.add(entry) }
+  run.finish()
+  @next_run += 1
+  @held_bytes = 0
+}
+
+// The first entry that's left in one of the runs.
+data Head { entry: Entry, source: Size }
+
+fn Head.is_before(self, other: Head) -> Bool { @entry.is_before(other.entry) }
+
+// Passes on the entries of the `count` oldest runs, in order, and then removes those runs.
+fn Sorter.merge_oldest<E>(edit self, count: Int, handle: fn(take Entry) fails E | io.Error) {
+  var sources = List<RunReader>(), heads = Heap<Head>()
+  for source in 0..count {
+    sources.push(runs.open(@run_path(@first_run + source)))
+    if sources[source].next() is some(entry) { heads.push(Head { entry, source }, Head.is_before) }
+  }
+
+  while heads.pop(Head.is_before) is some(first) {
+    source = first.source
+    handle(first.entry)
+    if sources[source].next() is some(entry) { heads.push(Head { entry, source }, Head.is_before) }
+  }
+
+  sources.clear()
+  for _ in 0..count {
+    io.remove(@run_path(@first_run), durable: false)
+    @first_run += 1
+  }
+}

@@ -1,0 +1,39 @@
+import system { FakeDisk }
+import ./examples { Report, position }
+
+with Fs, Disk, FileInfo, FileControl = FakeDisk.new()
+
+type Small = Int where 0 <= it <= 3
+
+test "it's a stable sort, however the records are split into runs and merged" (
+  reports: List<Report>,
+  batch_size: Small,
+  more_runs: Small,
+) {
+  io.make_folders("work")
+  limits = Limits { batch_bytes: 300 * batch_size, open_runs: 2 + more_runs }
+  var sorter = Sorter("work", limits), sorted = List<Entry>()
+  rows = reports.map(report => Row.position(position(report.collar.id, report.minute)))
+  for row in rows { sorter.add(row) }
+  sorter.finish(entry => {
+    expect Fs.open_count() <= limits.open_runs
+    sorted.push(entry)
+  })
+
+  numbers = List.filled_by(rows.size, i => i)
+  expect sorted
+    == numbers
+      .sorted_by(i => (reports[i].collar.id, reports[i].minute))
+      .map(i => Entry { row: rows[i], number: i })
+  expect io.list_names("work").is_empty()
+}
+
+test "collars are sorted by their bytes" {
+  // UTF-16 would put the last two the other way round.
+  collars = ["10", "9", "C", "C 1", "C1", "c", "é", "\u{ff21}", "\u{1f404}"]
+  io.make_folders("work")
+  var sorter = Sorter("work", Limits {}), sorted = List<Text>()
+  for collar in reverse collars { sorter.add(:position(position(collar, 0))) }
+  sorter.finish(entry => sorted.push(entry.row.key().collar))
+  expect sorted.join(",") == collars.join(",")
+}
