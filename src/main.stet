@@ -2,22 +2,26 @@
 import cli
 import csv
 import io
+import settings
 import system
+import ./draft { Draft }
 import ./input { BadLine, InputChanged }
 import ./job { Busy, CheckpointLost, InputIsOutput, OutputMissing }
 import ./joiner { Joiner }
 import ./output { Output, OutputChanged }
-import ./records { has_stray_space }
+import ./prepare { AlreadyThere, BadLines, InputInTheWay }
+import ./records { Kind, has_stray_space }
+import ./work_folder { InUse }
 
-// The claims on job.run cover every change that the program makes to a file.
-claim never uses files except [files.read, job.run]
+// The claims on job.run and prepare.run cover every change that the program makes to a file.
+claim never uses files except [files.read, job.run, prepare.run]
 
-// And those in output.stet cover every record that enters the CSV writer, and the text that leaves
-// it.
-claim never uses csv.Writer.write_record except [Output.append]
+// And those in output.stet and draft.stet cover every record that enters a CSV writer, and the text
+// that leaves it.
+claim never uses csv.Writer.write_record except [Output.append, Draft.add]
 claim never uses csv.Writer.write_row except [csv.Writer.write_header, csv.Writer.write_record]
 claim never uses csv.Writer.write_cell except [csv.Writer.write_header, csv.Writer.write_record]
-claim never uses csv.Writer.take_text except [Output.flush]
+claim never uses csv.Writer.take_text except [Output.flush, Draft.flush]
 
 // No record is ever joined whose collar or paddock has a space at either end.
 claim before Joiner.locate(_, position) { not has_stray_space(position.collar) }
@@ -30,8 +34,19 @@ claim before Joiner.add(_, assignment) {
 data Options { command: Command }
 
 type Command =
-  | join(Join)      // join two sorted files, or resume a join that was stopped
-  | status(Status)  // say how far a job has got
+  | prepare(Downloads)  // sort downloads into one file that join accepts
+  | join(Join)          // join two sorted files, or resume a join that was stopped
+  | status(Status)      // say how far a job has got
+
+type Downloads =
+  | positions(files: Files, Prepare)    // leave out repeats, and positions with no fix
+  | assignments(files: Files, Prepare)  // keep every one, and the order of those that tie
+
+type Files = List<cli.File> where it.size > 0
+
+data Prepare {
+  into: cli.File,  // the file to write
+}
 
 data Join {
   positions: cli.File,                 // CSV with collar, time, latitude and longitude
@@ -45,6 +60,8 @@ data Status {
 }
 
 Options is cli.Cli { command as "COMMAND" }
+
+Prepare is cli.Cli { into as "--into OUT" }
 
 Join is cli.Cli {
   positions as "--positions FILE",
@@ -60,13 +77,12 @@ data NoJob { folder: Text }
 
 fn run(command: Command) {
   match command {
+    :prepare(:positions(files, options)) => run_prepare(:position, files, options.into.path())
+    :prepare(:assignments(files, options)) => run_prepare(:assignment, files, options.into.path())
     :join(join) => {
       done =
         job.run(join.positions.path(), join.assignments.path(), join.job.path(), join.save_every)
-      for file in done.unended_inputs {
-        warn("{file}: the last line has no ending, so check that the file wasn't cut short")
-      }
-
+      warn_of_unended(done.unended_inputs)
       Console.print("finished: {done.counts.summary()}")
     }
     :status(status) => {
@@ -74,6 +90,34 @@ fn run(command: Command) {
       if state.stage is :no_job { fail NoJob { folder: status.job.path().display() } }
       Console.print("{state.stage.name}: {state.progress.counts.summary()}")
     }
+  }
+}
+
+// The limits can't list a name beside OUT, so this adds two places to their `config`, and `join`
+// and `status` reach no more than their job. The rename needs OUT's folder. That's added last,
+// since an input in it then can't be read through a link that leads elsewhere.
+fn run_prepare(kind: Kind, files: [cli.File], out: Path) {
+  work = settings.load(() => Path.read("{given_into().text()}.preparing"))
+    else fail io.error(out, :invalid)
+  done = prepare.run(kind, files.map(file => file.path()), out, work, () => {
+    _ = settings.load(() => Path.read(given_into().setting().parent_folder()))
+  })
+
+  warn_of_unended(done.unended_inputs)
+  Console.print("prepared: {done.summary(kind)}")
+}
+
+// `settings.load` only trusts what's read from the command line inside it.
+fn given_into() -> cli.File {
+  given = cli.given<Options>() catch e { panic("main has read the command line: {e}") }
+  :prepare(:positions(_, options) | :assignments(_, options)) =
+    given.command else panic("the command is prepare")
+  options.into
+}
+
+fn warn_of_unended(files: [Text]) {
+  for file in files {
+    warn("{file}: the last line has no ending, so check that the file wasn't cut short")
   }
 }
 
@@ -101,6 +145,13 @@ fn main() -> u8 {
         "{missing.folder} has neither matches.csv nor matches.csv.partial. "
           + "Put it back, or use a new job folder",
       )
+      BadLines(bad) => {
+        for line in bad.first { warn(line.text()) }
+        report(1, "bad lines: {bad.count}")
+      }
+      AlreadyThere(out) => report(2, "{out.file} is already there, and isn't what these files give")
+      InputInTheWay(found) => report(2, "{found.file} is {found.place}, so it can't be an input")
+      InUse(_) => report(4, "another run is already preparing this output")
       io.Error(failure) => report(2, failure.unquoted())
     }
   }

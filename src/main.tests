@@ -53,6 +53,9 @@ fn with_tool(scene: fn()) {
   )
 }
 
+// For prepare.tests, which starts with an empty disk.
+pub fn with_program(scene: fn()) { scenarios.run(main, autostart: false, scene) }
+
 fn expect_finishes(command: Str) {
   expect run_command(command) == CommandResult { stdout: finished }
   expect read_file("job/matches.csv") == matches

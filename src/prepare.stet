@@ -1,0 +1,150 @@
+// Turns downloads into one file that `join` accepts.
+//
+// It's drafted in the work folder, and a rename gives it its name once it's whole and synced. So a
+// run that's stopped leaves nothing to resume, and the next one starts over.
+import io
+import ./download { Line }
+import ./draft
+import ./input { BadLine }
+import ./records { Kind }
+import ./sorter { Limits, Sorter }
+import ./work_folder
+
+const named_bad_lines = 20
+
+// `first` has those that are named, and `count` counts all of them.
+pub data BadLines { first: List<BadLine> = [], count: Size = 0 }
+
+// The output is there, with other contents.
+pub data AlreadyThere { file: Text }
+
+// An input is the output, or is in the work folder.
+pub data InputInTheWay { file: Text, place: Text }
+
+pub data Prepared {
+  read: Size,
+  written: Size,
+  repeated: Size,
+  without_fix: Size,
+  unended_inputs: List<Text>,
+}
+
+pub fn Prepared.summary(self, kind: Kind) -> Text {
+  "{@read} read, {@written} written" + match kind {
+    :assignment => ""
+    :position => ", {@repeated} repeated, {@without_fix} without a fix"
+  }
+}
+
+// `allow_rename` is called once the inputs have been read for the last time, if `out` is new.
+pub fn run(kind: Kind, files: [Path], out: Path, work: Path, allow_rename: fn()) -> Prepared {
+  for path in files {
+    if io.is_same_file(path, out) {
+      fail InputInTheWay { file: path.display(), place: "the output" }
+    }
+
+    if io.is_within(path, work) {
+      fail InputInTheWay { file: path.display(), place: "in {work.display()}" }
+    }
+  }
+
+  work_folder.borrow(work, () => {
+    drafted: Path = "{work}/draft"
+    prepared = write_draft(kind, files, work, drafted)
+    if not io.exists(out) {
+      allow_rename()
+      io.rename_new(drafted, out) catch io.Error { reason: :exists, .. } {
+        fail_if_different(out, drafted)
+      }
+    } else {
+      fail_if_different(out, drafted)
+    }
+
+    prepared
+  })
+}
+
+// What has become of the lines so far.
+unique type Intake {
+  sorter: Sorter,
+  read: Size = 0,
+  without_fix: Size = 0,
+  bad: BadLines = BadLines {},
+}
+
+fn Intake.add(edit self, take line: Line) {
+  match take line {
+    :row(row) => {
+      @read += 1
+
+      // After a bad line there will be no output, so there's no need to sort.
+      if @bad.count == 0 { @sorter.add(row) }
+    }
+    :no_fix => {
+      @read += 1
+      @without_fix += 1
+    }
+    :bad(bad) => {
+      @bad.count += 1
+      if @bad.first.size < named_bad_lines { @bad.first.push(bad) }
+    }
+  }
+}
+
+// Succeeds only if the draft is whole and synced, and is what the files give as they are now.
+fn write_draft(kind: Kind, files: [Path], work: Path, drafted: Path) -> Prepared {
+  at_start = files.map(path => io.stat(path) else fail io.error(path, :missing))
+  var intake = Intake { sorter: Sorter(work, Limits {}) }
+  scans = files.map(path => download.read(kind, path, line => intake.add(line)))
+  if intake.bad.count > 0 {
+    fail_if_edited(files, at_start)  // A line may only look bad because it was read during an edit.
+    fail intake.bad
+  }
+
+  var out = draft.create(drafted, kind)
+  (take intake.sorter).finish(entry => out.add(entry))
+  out.finish()
+  if intake.read != out.written + out.repeated + intake.without_fix {
+    panic("the sorter gives back every record")
+  }
+
+  // Reading them back also notices an edit that kept a file's size and time.
+  for i, path in files {
+    scan = scans[i] else panic("a file with no bad line was read to its end")
+    if not scan.whole.is_all_of(path) { fail io.error(path, :changed) }
+  }
+
+  fail_if_edited(files, at_start)
+  Prepared {
+    read: intake.read,
+    written: out.written,
+    repeated: out.repeated,
+    without_fix: intake.without_fix,
+    unended_inputs: scans.filter_map(scan => scan?.name_if_unended),
+  }
+}
+
+fn fail_if_edited(files: [Path], at_start: [io.Stat]) {
+  for i, path in files {
+    if io.stat(path) != at_start[i] { fail io.error(path, :changed) }
+  }
+}
+
+fn fail_if_different(out: Path, drafted: Path) {
+  if not has_same_bytes(out, drafted) { fail AlreadyThere { file: out.display() } }
+}
+
+fn has_same_bytes(out: Path, drafted: Path) -> Bool {
+  expected = io.open(drafted)
+  found = io.stat(out) else return false
+  if found.kind is not :file or found.size != expected.size() { return false }
+
+  file = io.open(out)
+  var at = 0, is_same = true
+  expected.read_with(chunk => {
+    is_same = is_same and file.read_exact(at, chunk.size) is some(bytes) and bytes == chunk
+    at += chunk.size
+  })
+
+  is_same
+}
