@@ -90,7 +90,7 @@ pub fn counts_in(output: [u8]) -> Counts {
 // These change the place of each record in its file, and mustn't change the output.
 pub data Layout { has_mark: Bool, has_cr: Bool, has_blank_lines: Bool, has_last_ending: Bool }
 
-fn Layout.apply(self, file: Str) -> Text {
+pub fn Layout.apply(self, file: Str) -> Text {
   ending = (if @has_cr { "\r\n" } else { "\n" }).repeat(if @has_blank_lines { 2 } else { 1 })
   mark = if @has_mark { "\u{feff}" } else { "" }
   mark + file.lines().join(ending) + if @has_last_ending { ending } else { "" }

@@ -1,6 +1,8 @@
 // These tests run the real main on a simulated machine.
 import server/scenarios { CommandResult, main_host, read_file, run_command, write_file }
+import ./examples { Collar, Layout, Minute, at }
 import ./main { with_program }
+import ./records { Assignment, Position }
 
 const weekend = "prepare positions --into all.csv sat.csv sun.csv"
 
@@ -179,5 +181,166 @@ test "the output can't be one of the inputs" with scenarios {
     expect_refused("prepare positions --into ./all.csv all.csv", 2, [
       "all.csv is the output, so it can't be an input",
     ])
+  })
+}
+
+test "an input in the work folder is refused, and stays" with scenarios {
+  name = each("all.csv.preparing", "all.csv.preparing/sun.csv")
+  with_weekend(() => {
+    write_file(name, sunday)
+    stderr = "collars: {name} is in all.csv.preparing, so it can't be an input\n"
+    expect run_command("{weekend} {name}") == CommandResult { exit_code: 2, stderr }
+    expect read_file(name) == sunday and read_file("all.csv") is none
+  })
+}
+
+test "only the first 20 bad lines are named, and no warning comes with them" with scenarios {
+  count = each(19, 20, 21, 50)
+  with_program(() => {
+    write_file("a.csv", assignment_header + "x\n".repeat(10))
+    write_file("b.csv", assignment_header + "x\n".repeat(count - 10).trim())
+    reason = "a row has a different number of cells than the header"
+    all = List.filled_by(10, i => "a.csv, line {i + 2}: {reason}")
+      + List.filled_by(count - 10, i => "b.csv, line {i + 2}: {reason}")
+    messages = all.first_items(20).map(line => line[..]) + ["bad lines: {count}"]
+    expect_refused("prepare assignments --into all.csv a.csv b.csv", 1, messages)
+  })
+}
+
+test "a file that can't be read or written is reported, even among bad lines" with scenarios {
+  with_weekend(() => {
+    write_file("bad.csv", "x\n")
+    write_file("photos/calf", "a picture")
+    expect_refused("{weekend} bad.csv nope", 2, ["nope: no such file or folder"])
+    expect_refused("{weekend} bad.csv photos", 2, ["photos: it's a folder"])
+    expect_refused(weekend.replace("all.csv", "typo/all.csv"), 2, [
+      "typo/all.csv.preparing: no such file or folder",
+    ])
+    expect run_command("prepare positions --into all.csv").exit_code == 2
+    expect run_command("prepare positions sat.csv").exit_code == 2
+  })
+}
+
+test "an output that differs in any way is left as it is" with scenarios {
+  other = each("", both_days + "\n", both_days.replace("172.64", "172.65"), copy both_days.trim())
+  with_weekend(() => {
+    write_file("all.csv", other)
+    expect_refused(weekend, 2, [already_there])
+  })
+}
+
+test "a long output is compared to its end" with scenarios {
+  plan = "{assignment_header}A,{at(0)},{at(1)},{"North".repeat(500_000)}1\n"
+  command = "prepare assignments --into all.csv plan.csv"
+  with_program(() => {
+    write_file("plan.csv", plan)
+    for _ in 0..2 {
+      expect_prepares(command, "prepared: 1 read, 1 written\n", plan)
+    }
+
+    write_file("all.csv", plan.replace("North1", "North2"))
+    expect_refused(command, 2, [already_there])
+  })
+}
+
+// A drawn line, which is a position in one test and an assignment in the next.
+data Drawn { collar: Collar, minute: Minute, variant: Variant, is_in_summer_time: Bool }
+data Download { lines: Few<Drawn>, layout: Layout }
+type Variant = Int where 0 <= it <= 3
+type Few<T> = List<T> where it.size <= 8
+
+// Few instants, so that most records tie with another.
+fn Drawn.instant(self) -> Int { @minute % 3 }
+
+fn Drawn.time_cell(self) -> Text {
+  if @is_in_summer_time { "1970-01-01T13:0{@instant()}:00.0+13:00" } else { "{at(@instant())}" }
+}
+
+// Returns the files' names, and the warnings that they should give.
+fn write_downloads(downloads: [Download], header: Str, line: fn(Drawn) -> Text) -> (Text, Text) {
+  var names = "", warnings = ""
+  for i, file in downloads {
+    name = "{9 - i}.csv"  // The command line's order counts, and not the names'.
+    write_file(name, file.layout.apply(header + file.lines.map(line).join("")))
+    names.add(" {name}")
+    if not file.layout.has_last_ending { warnings.add(cut_warning(name)) }
+  }
+
+  (names, warnings)
+}
+
+// The last has no fix.
+const latitudes: List<Text> = ["-43.5", "-43.50", "1", ""]
+
+fn Drawn.position(self) -> Position {
+  Position { ..examples.position(@collar.id, @instant()), latitude: latitudes[@variant] }
+}
+
+test "positions match a plain version" (first: Download, rest: Few<Download>) with scenarios {
+  downloads = [first] + rest
+  lines = downloads.flat_map(file => file.lines)
+  fixes = lines.filter(line => line.variant < 3).map(line => line.position())
+  var kept = List<Position>()
+  for fix in fixes { kept.push_unique(fix) }
+  kept.sort_by(fix => (fix.collar[..], fix.time))
+  stdout = "prepared: {lines.size} read, {kept.size} written, {fixes.size - kept.size} repeated, "
+    + "{lines.size - fixes.size} without a fix\n"
+  with_program(() => {
+    (names, warnings) = write_downloads(downloads, position_header, line => {
+      longitude = if line.variant < 3 { "172.6" } else { "" }
+      "{line.collar.id},{line.time_cell()},{latitudes[line.variant]},{longitude}\n"
+    })
+
+    command = "prepare positions --into all.csv{names}"
+    expect_prepares(command, stdout, examples.positions_file(kept), warnings)
+    write_file("a.csv", assignment_header)
+    expect run_command("join --positions all.csv --assignments a.csv --job job").exit_code == 0
+  })
+}
+
+fn Drawn.assignment(self) -> Assignment {
+  examples.assignment(@collar.id, @instant(), @instant() + @minute, "P{@variant}")
+}
+
+test "joining prepared assignments gives the paddock that the unsorted lines give" (
+  first: Download,
+  rest: Few<Download>,
+) with scenarios {
+  downloads = [first] + rest
+  unsorted = downloads.flat_map(file => file.lines).map(line => line.assignment())
+  sorted = unsorted.sorted_by(it => (it.collar[..], it.start))
+  everywhere = Collar.all.flat_map(it => List.filled_by(12, i => examples.position(it.id, i)))
+  with_program(() => {
+    (names, warnings) = write_downloads(downloads, assignment_header, line => {
+      it = line.assignment()
+      "{it.collar},{line.time_cell()},{it.expiry},{it.paddock}\n"
+    })
+
+    command = "prepare assignments --into all.csv{names}"
+    stdout = "prepared: {unsorted.size} read, {unsorted.size} written\n"
+    expect_prepares(command, stdout, examples.assignments_file(sorted), warnings)
+    write_file("p.csv", examples.positions_file(everywhere))
+    expect run_command("join --positions p.csv --assignments all.csv --job job").exit_code == 0
+    expect read_file("job/matches.csv") == examples.plain_output(everywhere, unsorted)
+  })
+}
+
+test "odd cells are written as in matches.csv, and the join accepts them" with scenarios {
+  collar = each("\"a,b\"", "\"a\"\"b\"", "\"a\rb\"", "\u{feff}a", "=a", "\"a\"", "\u{0}", "\",\"")
+  time =
+    each("0000-01-01T01:00:00+01:00", "9999-12-31T23:59:59.9999999999Z", "2016-12-31T23:59:60.5Z")
+  with_program(() => {
+    write_file("p.csv", "{position_header}{collar},{time},+9e1,\".50\"\n")
+    write_file("a.csv", assignment_header)
+    expect run_command("prepare positions --into all.csv p.csv").exit_code == 0
+    for name in ["p", "all"] {
+      expect run_command("join --positions {name}.csv --assignments a.csv --job {name}").exit_code
+        == 0
+    }
+
+    matches = read_file("p/matches.csv") else ""
+    expect read_file("all/matches.csv") == matches
+    expect read_file("all.csv")
+      == matches.replace(",status,paddock,start,expiry", "").replace(",unassigned,,,", "")
   })
 }
