@@ -162,7 +162,7 @@ test "spaces inside a name stay, and other columns aren't judged" with scenarios
   })
 }
 
-fn cut_warning(name: Str) -> Text {
+pub fn cut_warning(name: Str) -> Text {
   "collars: {name}: the last line has no ending, so check that the file wasn't cut short\n"
 }
 
@@ -633,12 +633,12 @@ test "an input that's written to while the join runs stops it, and no more is sa
 }
 
 // Ways for another program to change a file.
-type Edit =
+pub type Edit =
   | rewrite     // in place, as `cp` does
   | replace     // with a new file of the same name, as `sed -i` and most editors do
   | keep_times  // in place, and leaving its size and time as they were
 
-fn Edit.apply(self, name: Str, contents: Str) {
+pub fn Edit.apply(self, name: Str, contents: Str) {
   match self {
     :rewrite => write_file(name, contents)
     :replace => main_host().edit_disk(disk => {
@@ -649,7 +649,7 @@ fn Edit.apply(self, name: Str, contents: Str) {
   }
 }
 
-fn stopped_by_edit(name: Str) -> CommandResult {
+pub fn stopped_by_edit(name: Str) -> CommandResult {
   CommandResult { exit_code: 2, stderr: "collars: {name}: it has changed since it was read\n" }
 }
 

@@ -1,7 +1,11 @@
 // These tests run the real main on a simulated machine.
-import server/scenarios { CommandResult, main_host, read_file, run_command, write_file }
+import sim
+import server/scenarios {
+  CommandResult, check_concurrent, main_host, power_loss, read_file, run_command, start_command,
+  write_file,
+}
 import ./examples { Collar, Layout, Minute, at }
-import ./main { with_program }
+import ./main { Edit, cut_warning, stopped_by_edit, with_program }
 import ./records { Assignment, Position }
 
 const weekend = "prepare positions --into all.csv sat.csv sun.csv"
@@ -116,10 +120,6 @@ test "positions that tie keep their order, and repeats go by the instant" with s
       sorted,
     )
   })
-}
-
-fn cut_warning(name: Str) -> Text {
-  "collars: {name}: the last line has no ending, so check that the file wasn't cut short\n"
 }
 
 const already_there = "all.csv is already there, and isn't what these files give"
@@ -342,5 +342,145 @@ test "odd cells are written as in matches.csv, and the join accepts them" with s
     expect read_file("all/matches.csv") == matches
     expect read_file("all.csv")
       == matches.replace(",status,paddock,start,expiry", "").replace(",unassigned,,,", "")
+  })
+}
+
+fn expect_absent_or_whole() {
+  expect read_file("all.csv") is none or read_file("all.csv") == both_days
+  expect read_file("sat.csv") == saturday and read_file("sun.csv") == sunday
+}
+
+test "whatever fails, the output is absent or whole, and the same command finishes" with scenarios {
+  set_time_limit(120s)
+  with_weekend(() => {
+    // The second run is the recovery, which may fail too.
+    succeeded =
+      simulate(() => run_command(weekend).exit_code == 0 or run_command(weekend).exit_code == 0)
+    expect_absent_or_whole()
+    power_loss()
+    expect_absent_or_whole()
+    if succeeded {
+      expect read_file("all.csv") == both_days and not has_work_folder()
+    }
+
+    expect_prepares(weekend, weekend_summary, both_days)
+  })
+}
+
+test "whatever fails, an output that was there isn't changed" with scenarios {
+  set_time_limit(120s)
+  with_weekend(() => {
+    write_file("all.csv", "my own notes")
+    expect simulate(() => run_command(weekend)).stdout == ""
+    power_loss()
+    expect read_file("all.csv") == "my own notes"
+    expect_refused(weekend, 2, [already_there])
+  })
+}
+
+// Prepares the weekend, and calls `meddle` before one of its file operations, trying each in turn.
+fn weekend_while<T: Owned>(meddle: concurrent fn() -> T) -> (CommandResult, T?) {
+  last_operation = 130
+  operation = each(1..=last_operation)
+  (result, meddled) =
+    sim.pause_at_file_operation(operation, 1m, () => run_command(weekend), _ => meddle())
+  if operation == last_operation { expect meddled is none }  // So none was left out.
+  expect not has_work_folder()
+  (result, meddled)
+}
+
+test "however and whenever an input changes, the output is only ever what the files give"
+    with scenarios {
+  (name, original, was, now) =
+    each(("sat.csv", saturday, "-43.52", "-43.59"), ("sun.csv", sunday, "-43.54", "-43.59"))
+  how = each(Edit.all)
+  with_weekend(() => {
+    (result, was_early) = weekend_while(() => {
+      // Once the draft is written, the last check begins, and an edit may come after the run.
+      if read_file("all.csv") is not none or read_file("all.csv.preparing/draft") == both_days {
+        return false
+      }
+
+      how.apply(name, original.replace(was, now))
+      true
+    })
+
+    if result.exit_code == 0 {
+      expected = if was_early == true { both_days.replace(was, now) } else { "{both_days}" }
+      expect read_file("all.csv") == expected
+    } else {
+      expect was_early == true and result == stopped_by_edit(name) and read_file("all.csv") is none
+    }
+  })
+}
+
+test "an input that changes once the run has looked at it stops the run, and no line is blamed"
+    with scenarios {
+  changed = sunday + each("\n", "x\n")
+  with_weekend(() => {
+    operation = 30  // This is while Saturday's file is read, and before Sunday's is opened.
+    (result, _) = sim.pause_at_file_operation(
+      operation,
+      1m,
+      () => run_command(weekend),
+      _ => write_file("sun.csv", changed),
+    )
+
+    expect result == stopped_by_edit("sun.csv")
+    expect read_file("all.csv") is none and not has_work_folder()
+  })
+}
+
+test "an output that appears during the run isn't replaced" with scenarios {
+  other = each("my own notes", both_days)
+  with_weekend(() => {
+    (result, was_written) = weekend_while(() => {
+      if read_file("all.csv") is not none { return false }
+      write_file("all.csv", other)
+      true
+    })
+
+    if was_written != true { return }
+    expect read_file("all.csv") == other
+    expect result
+      == if other == both_days {
+        CommandResult { stdout: weekend_summary }
+      } else {
+        CommandResult { exit_code: 2, stderr: "collars: {already_there}\n" }
+      }
+  })
+}
+
+const in_use = "collars: another run is already preparing this output\n"
+
+test "a second run is turned away while the first has work files" with scenarios {
+  with_weekend(() => {
+    (first, second) = weekend_while(() => {
+      if read_file("all.csv.preparing/draft") is none { return none }
+      some(run_command(weekend))
+    })
+
+    if second is some(some(result)) {
+      expect result == CommandResult { exit_code: 4, stderr: in_use }
+    }
+
+    expect first == CommandResult { stdout: weekend_summary } and read_file("all.csv") == both_days
+  })
+}
+
+test "two runs at once act as if one ran after the other" with scenarios {
+  second = each(copy weekend, weekend.replace(" sun.csv", ""))
+  with_weekend(() => check_concurrent(weekend, second, busy: ["already preparing"]))
+}
+
+test "of three runs at once, each succeeds or is turned away" with scenarios {
+  set_time_limit(120s)
+  with_weekend(() => {
+    exit_codes = simulate(only: [], () => {
+      List.filled_by(3, _ => start_command(weekend)).map(running => running.wait_for_exit(1h))
+    })
+
+    expect exit_codes.has(0) and exit_codes.all(code => code == 0 or code == 4)
+    expect read_file("all.csv") == both_days and not has_work_folder()
   })
 }

@@ -37,3 +37,19 @@ test "collars are sorted by their bytes" {
   sorter.finish(entry => sorted.push(entry.row.key().collar))
   expect sorted.join(",") == collars.join(",")
 }
+
+// Seven records make four runs, which take three merges.
+fn sort_backward_minutes() -> List<Size> {
+  var sorter = Sorter("work", Limits { batch_bytes: 300, open_runs: 2 }), numbers = List<Size>()
+  for minute in reverse 0..7 { sorter.add(:position(position("A", minute))) }
+  sorter.finish(entry => numbers.push(entry.number))
+  numbers
+}
+
+test "whatever the disk does, a sort that succeeds has every record" {
+  io.make_folders("work")
+  simulate(() => {
+    numbers = sort_backward_minutes() catch io.Error(_) { return }
+    expect numbers == [6, 5, 4, 3, 2, 1, 0]
+  })
+}
