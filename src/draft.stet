@@ -2,6 +2,7 @@
 import csv
 import io
 import ./records { Assignment, Kind, Position, Row }
+import ./repeats { without_repeats }
 import ./runs { Entry }
 
 const flush_bytes = 256 << 10
@@ -15,7 +16,28 @@ pub unique type Draft {
   seen: Set<(Text, Text)> = Set(),
   pub readonly written: Size = 0,
   pub readonly repeated: Size = 0,
+
+  // Every record that it was given, and those that it passed to the CSV writer.
+  given: ProofOnly<List<Row>> = proof_only([]),
+  kept: ProofOnly<List<Row>> = proof_only([]),
 }
+  claim @kept == without_repeats(@given)
+  claim @written == @kept.size and @written + @repeated == @given.size
+
+  // The join never finds them out of order.
+  claim every i in 1..@kept.size { not @kept[i].key().is_before(@kept[i - 1].key()) }
+
+  // No repeat is missed by forgetting the earlier collars and instants.
+  claim match @previous {
+    some(previous) => (every row in @given { not previous.row.key().is_before(row.key()) })
+      and every position: Position {
+        if position.key() == previous.row.key() {
+          @seen.has((position.latitude, position.longitude)) == @given.has(:position(position))
+        }
+      }
+    none => @given.is_empty() and @seen.is_empty()
+  }
+  claim every method except [add] { @given == old @given }
 
 pub fn create(path: Path, kind: Kind) -> Draft {
   var pending = csv.Writer.for_programs(',', line_ending: :lf)
@@ -28,6 +50,12 @@ pub fn create(path: Path, kind: Kind) -> Draft {
 }
 
 pub fn Draft.add(edit self, take entry: Entry) {
+  claim @given == old @given + [(old entry).row]
+
+  // A record is kept if and only if it's passed to the CSV writer, once.
+  claim @kept.size == (old @kept).size + write_row.calls.size
+  claim before write_row(_, row) { row == (old entry).row }
+
   if @previous is some(previous) {
     if not previous.is_before(entry) { panic("the sorter gives its entries in order") }
 
@@ -40,13 +68,19 @@ pub fn Draft.add(edit self, take entry: Entry) {
   } else {
     write_row(edit @pending, entry.row)
     @written += 1
+    @kept = proof_only(@kept + [entry.row])
   }
 
+  @given = proof_only(@given + [entry.row])
   @previous = entry
   if @pending.pending_bytes() >= flush_bytes { @flush() }
 }
 
 fn write_row(edit writer: csv.Writer, row: Row) {
+  claim csv.Writer.write_record.calls.size == 1
+  claim before csv.Writer.write_record<Assignment>(_, record) { row == :assignment(record) }
+  claim before csv.Writer.write_record<Position>(_, record) { row == :position(record) }
+
   match row {
     :assignment(assignment) => writer.write_record(assignment)
     :position(position) => writer.write_record(position)
@@ -55,10 +89,21 @@ fn write_row(edit writer: csv.Writer, row: Row) {
   }
 }
 
-fn Draft.flush(edit self) { @file.add(@pending.take_text()) }
+fn Draft.flush(edit self) {
+  // All the waiting text is added to the file, once.
+  claim before io.File.add(_, text) { text == (old self).pending.pending_text() }
+  claim if succeeds {
+    io.File.add.calls.size == 1 and io.File.add returned _ and @pending.pending_text() == ""
+  }
+
+  @file.add(@pending.take_text())
+}
 
 // Makes the whole file durable.
 pub fn Draft.finish(edit self) {
+  claim if succeeds { Draft.flush returned _ and io.File.sync returned _ }
+  claim before io.File.add(_, _) { not io.File.sync called }
+
   @flush()
   @file.sync()
 }

@@ -146,6 +146,21 @@ pub fn Input.advance<T: csv.Csv + Named + Owned>(edit self) {
 
 // Moves to a download's next row, or returns false at its end.
 pub fn Input.read_row(edit self) -> Bool {
+  // Each line that's read is parsed, and no row or bad line is passed over.
+  claim before Input.read_line(_) {
+    Input.read_line.calls.size == Input.parse_download_line.calls.size
+      and not Input.parse_download_line returned true
+  }
+
+  claim if succeeds {
+    Input.parse_download_line never failed
+      and if result {
+        last Input.parse_download_line returned true
+      } else {
+        last Input.read_line returned false
+      }
+  }
+
   while @read_line() {
     if @parse_download_line() { return true }
   }

@@ -4,7 +4,7 @@
 // run that's stopped leaves nothing to resume, and the next one starts over.
 import io
 import ./download { Line }
-import ./draft
+import ./draft { Draft }
 import ./input { BadLine }
 import ./records { Kind }
 import ./sorter { Limits, Sorter }
@@ -38,6 +38,35 @@ pub fn Prepared.summary(self, kind: Kind) -> Text {
 
 // `allow_rename` is called once the inputs have been read for the last time, if `out` is new.
 pub fn run(kind: Kind, files: [Path], out: Path, work: Path, allow_rename: fn()) -> Prepared {
+  // It never opens a file for writing that was there before.
+  claim never uses files except [
+    files.read,
+    work_folder.borrow,
+    io.create_new,
+    io.File.add,
+    io.File.sync,
+    io.File.close,
+    Sorter.remove_oldest,
+    io.rename_new,
+  ]
+
+  // The work folder isn't cleared until every input is known to be somewhere else.
+  claim before work_folder.borrow(folder, _) {
+    folder == work and every path in files { io.is_within(path, work) returned false }
+  }
+
+  // `out` is only made by renaming a whole draft, which replaces nothing.
+  claim before io.rename_new(from, to, is_durable) {
+    to == out and is_durable and last write_draft(_, _, _, drafted) returned _ and drafted == from
+  }
+
+  // It only succeeds if `out` is that draft, or has the same bytes.
+  claim if succeeds {
+    last write_draft(_, _, _, drafted) returned prepared
+      and result == prepared
+      and (io.rename_new returned _ or has_same_bytes(out, drafted) returned true)
+  }
+
   for path in files {
     if io.is_same_file(path, out) {
       fail InputInTheWay { file: path.display(), place: "the output" }
@@ -70,9 +99,21 @@ unique type Intake {
   read: Size = 0,
   without_fix: Size = 0,
   bad: BadLines = BadLines {},
+  lines: ProofOnly<List<Line>> = proof_only([]),
 }
+  claim @read == @lines.count(line => line is not :bad(_))
+  claim @without_fix == @lines.count(line => line is :no_fix)
+  claim @bad.count == @lines.count(line => line is :bad(_))
+  claim @bad.first.size == min(@bad.count, 20)
 
 fn Intake.add(edit self, take line: Line) {
+  claim @lines == old @lines + [old line]
+
+  // Until a line is bad, each record goes to the sorter, once.
+  claim before Sorter.add(_, row) { old line == :row(row) }
+  claim Sorter.add.calls.size == Int(old line is :row(_) and old @bad.count == 0)
+
+  @lines = proof_only(@lines + [line])
   match take line {
     :row(row) => {
       @read += 1
@@ -91,8 +132,30 @@ fn Intake.add(edit self, take line: Line) {
   }
 }
 
+fn Intake.into_draft(take self, kind: Kind, path: Path) -> Draft {
+  proved require @lines.count(line => line is :bad(_)) == 0
+
+  var out = draft.create(path, kind)
+  (take @sorter).finish(entry => out.add(entry))
+  out.finish()
+  out
+}
+
 // Succeeds only if the draft is whole and synced, and is what the files give as they are now.
 fn write_draft(kind: Kind, files: [Path], work: Path, drafted: Path) -> Prepared {
+  claim if succeeds {
+    result.read == result.written + result.repeated + result.without_fix
+  }
+
+  // The draft is synced after its last record, and then every input is read back.
+  claim if succeeds {
+    Draft.finish returned _
+      and (after Draft.add returned _ { Draft.finish returned _ })
+      and (after Draft.finish returned _ { fail_if_edited returned _ })
+  }
+
+  claim before draft.create(path, _) { path == drafted }
+
   at_start = files.map(path => io.stat(path) else fail io.error(path, :missing))
   var intake = Intake { sorter: Sorter(work, Limits {}) }
   scans = files.map(path => download.read(kind, path, line => intake.add(line)))
@@ -101,10 +164,9 @@ fn write_draft(kind: Kind, files: [Path], work: Path, drafted: Path) -> Prepared
     fail intake.bad
   }
 
-  var out = draft.create(drafted, kind)
-  (take intake.sorter).finish(entry => out.add(entry))
-  out.finish()
-  if intake.read != out.written + out.repeated + intake.without_fix {
+  (read, without_fix) = (intake.read, intake.without_fix)
+  out = intake.into_draft(kind, drafted)
+  if read != out.written + out.repeated + without_fix {
     panic("the sorter gives back every record")
   }
 
@@ -116,10 +178,10 @@ fn write_draft(kind: Kind, files: [Path], work: Path, drafted: Path) -> Prepared
 
   fail_if_edited(files, at_start)
   Prepared {
-    read: intake.read,
+    read,
     written: out.written,
     repeated: out.repeated,
-    without_fix: intake.without_fix,
+    without_fix,
     unended_inputs: scans.filter_map(scan => scan?.name_if_unended),
   }
 }

@@ -13,6 +13,16 @@ pub data Entry { row: Row, number: Size }
 pub Entry is Bytes
 
 pub fn Entry.is_before(self, other: Entry) -> Bool {
+  // Records of one kind sort by the collar's bytes, then by the instant, and then as they were
+  // read.
+  claim if @row is :position(a) and other.row is :position(b) {
+    result == ((a.collar, a.time, @number) < (b.collar, b.time, other.number))
+  }
+
+  claim if @row is :assignment(a) and other.row is :assignment(b) {
+    result == ((a.collar, a.start, @number) < (b.collar, b.start, other.number))
+  }
+
   (key, other_key) = (@row.key(), other.row.key())
   if key == other_key { @number < other.number } else { key.is_before(other_key) }
 }

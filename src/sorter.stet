@@ -80,8 +80,10 @@ fn Sorter.merge_oldest<E>(edit self, count: Int, handle: fn(take Entry) fails E 
   }
 
   sources.clear()
-  for _ in 0..count {
-    io.remove(@run_path(@first_run), durable: false)
-    @first_run += 1
-  }
+  for _ in 0..count { @remove_oldest() }
+}
+
+fn Sorter.remove_oldest(edit self) {
+  io.remove(@run_path(@first_run), durable: false)
+  @first_run += 1
 }
