@@ -87,5 +87,8 @@ None.
 - An OUT that's already there is compared byte for byte, and never changed. A link to the right
   contents will do. One that leads to an input, as any other name of an input, gives exit code 2.
 - OUT's folder has to exist, and be writable, even if OUT is already there.
+- OUT's path can't go through a symbolic link that's itself in or below OUT's folder, such as
+  `up/all.csv` where `up` leads to `..`. That run exits with 2 at its last step, and leaves
+  `OUT.preparing` until it's run with the folder's own name.
 - The folder `OUT.preparing` belongs to `prepare`, which removes all that's in it. If an input is in
   there, or that name is a file or a link, the run exits with 2 and removes nothing.

@@ -3,7 +3,7 @@
 Matches each livestock collar position to the paddock assignment that was in force at the time. It
 streams through two sorted CSV files and appends one record for each position. If it's killed or the
 power fails, run the same command again: it goes on from its last checkpoint, and the finished file
-is the same as if it had never stopped.
+is the same as if it had never stopped. `prepare` makes those two files from raw downloads.
 
 ## Try it
 Build it with `stet build -o tmp/collars`, and then:
@@ -33,9 +33,67 @@ C1,2027-01-02T12:00:00Z,-43.53,172.63,assigned,North,2027-01-01T00:00:00Z,2027-0
 C2,2027-01-02T09:00:00Z,-43.55,172.65,unassigned,,,
 ```
 
+## From downloads to matches
+Collars give a file a day, in time order, with overlaps and rows that have no fix. Prepare each kind
+of file, and then join the two results:
+
+```sh
+cat > tmp/sat.csv <<END
+collar,time,latitude,longitude,battery
+9,2027-04-04T02:30:00+13:00,-43.52,172.62,87
+10,2027-04-04T02:30:00+13:00,-43.55,172.65,91
+9,2027-04-04T02:10:00+12:00,-43.53,172.63,87
+10,2027-04-04T02:10:00+12:00,,,91
+END
+cat > tmp/sun.csv <<END
+time,collar,longitude,latitude
+2027-04-03T14:10:00Z,9,172.63,-43.53
+END
+cat > tmp/plan.csv <<END
+collar,start,expiry,paddock
+9,2027-04-03T14:00:00Z,2027-04-03T15:00:00Z,Yard
+10,2027-04-01T00:00:00Z,2027-05-01T00:00:00Z,North
+END
+tmp/collars prepare positions --into tmp/april-p.csv tmp/sat.csv tmp/sun.csv
+tmp/collars prepare assignments --into tmp/april-a.csv tmp/plan.csv
+tmp/collars join --positions tmp/april-p.csv --assignments tmp/april-a.csv --job tmp/april
+cat tmp/april/matches.csv
+```
+```text
+prepared: 5 read, 3 written, 1 repeated, 1 without a fix
+prepared: 2 read, 2 written
+finished: 3 joined, 2 assigned, 1 unassigned
+collar,time,latitude,longitude,status,paddock,start,expiry
+10,2027-04-03T13:30:00Z,-43.55,172.65,assigned,North,2027-04-01T00:00:00Z,2027-05-01T00:00:00Z
+9,2027-04-03T13:30:00Z,-43.52,172.62,unassigned,,,
+9,2027-04-03T14:10:00Z,-43.53,172.63,assigned,Yard,2027-04-03T14:00:00Z,2027-04-03T15:00:00Z
+```
+
+- Each file has its own header, and its lines are judged as `join` judges them, but may be in any
+  order. A line of only commas is blank. Other columns are dropped, and times are written in UTC.
+- A position whose latitude and longitude are both empty has no fix, and is left out. So is one with
+  the same collar, instant and coordinates, as written, as an earlier one. No assignment is left out.
+- Records that tie keep their order: the earlier file on the command line, and then the earlier line.
+  The later assignment wins a tie, so **name a file of corrections last**.
+- An OUT that's already there is never changed. To take in another day, prepare into a new name.
+- Work files go in the folder `OUT.preparing`, which is removed at the end. After a kill, OUT is absent
+  or whole, and the same command clears that folder and starts over.
+
+| Exit code | Meaning for `prepare` |
+|-|-|
+| 0 | OUT is written, or was already exactly this. Each file whose last line has no ending is warned of. |
+| 1 | There are bad lines. The first 20 are named, and all are counted. |
+| 2 | An option is wrong, a file can't be read or written, an input changed during this run or is OUT, or OUT is there with other contents. |
+| 4 | Another run is preparing OUT. |
+
+Ten million positions in 2,000 files (460 MB) took about 15 seconds and 30 MB of memory, and 30 million
+in one file took a minute and no more memory. It grows only with very long lines, and with the
+different positions at one collar and instant: a million of those took 100 MB. Leave free disk space
+of two or three times the inputs' size.
+
 ## Inputs and ties
 Both files are UTF-8 CSV with a header, and one record on each line. Times are RFC 3339, with `Z` or
-an offset, and are written out in UTC. Sort each file by collar, comparing bytes (so `C10` comes
+an offset, and are written out in UTC. `join` needs each sorted by collar, comparing bytes (so `C10` comes
 before `C2`), and then by `time` or `start`. A collar or a paddock can't begin or end with a space, a
 tab or a no-break space.
 
@@ -56,7 +114,7 @@ three parts, and the assignments that can still apply. A resumed run checks all 
 any output that came after the checkpoint. Both inputs and the whole output are read back and checked
 once more before the output is renamed.
 
-| Exit code | Meaning |
+| Exit code | Meaning for `join` and `status` |
 |-|-|
 | 0 | The job is finished, or `status` has answered. |
 | 1 | A line is bad or out of order. Mend it, and run the command again. |
@@ -71,6 +129,7 @@ grows only with the longest line, and with how many of one collar's assignments 
 The proofs are about records. They start at each record that the CSV reader gives, and stop at each
 one that's handed to the CSV writer, and at the calls that write, sync and rename files.
 
+### Joining
 Proved, for every input:
 - Each position that's taken gets exactly one record, in order. It repeats the position, and has the
   paddock, start and expiry of the most recently started assignment in force, with ties as above, or
@@ -114,3 +173,33 @@ Only tested:
 Checked on every run: sorting, the ranges of values, that the inputs are still the same files, with
 the same sizes and times, before each save, and all three checksums, both on resuming and before the
 rename. The checksums are CRC-64, which catches accidents and not forgery.
+
+### Preparing
+Proved, for every input:
+- Each line that's taken in is counted as a record, as one with no fix, or as bad. Until one is bad,
+  each record is handed to the sorter once, and nothing is drafted if any was bad.
+- Of the sorted records that the draft is given, a position is left out exactly when the same one came
+  before it, and no assignment is left out or moved. Each that's kept is handed to the CSV writer once,
+  and the draft counts both kinds exactly.
+- Two records are compared by the collar's bytes, then the instant, and then their numbers.
+- OUT is only made by a rename that replaces nothing, after the draft's last record has been synced. A
+  run only succeeds after that rename, or after the comparison with an existing OUT has passed.
+- Apart from keeping the work folder, it only writes to files that it has just created. That folder
+  isn't cleared until every input has passed the check that it's somewhere else.
+
+Checked on every run, before OUT gets its name: that the sorter gives its records in that order, that
+the records read equal those written, repeated and without a fix, each work file's checksums, and that
+every input is still the same file, with the same size, time and checksum.
+
+Only tested:
+- That every line is taken in, and which are blank, bad or without a fix. Drawn, damaged lines are
+  compared with what `join` says of them.
+- That the sorter numbers records as they were read, and gives back the very ones that it was given.
+  It's compared with a plain sort, with runs of a few records and several rounds of merging.
+- The whole command, against a plain version on drawn downloads: that `join` accepts OUT, and picks the
+  paddock that the unsorted lines give. Also the comparison with an existing OUT, and what's printed.
+- What the disk holds after a kill, a power cut or a disk failure at each file operation. Before each of
+  them, too, an input is changed, OUT appears, or a second run starts. Three runs also race for the lock.
+- That work files stay in their folder, and that clearing it removes nothing else.
+- The built program: test/prepare.py kills it over 2,000 downloads, slow/prepare.sh does that with ten
+  million positions, and test/places.sh tries links and other folders. Memory was measured by hand.
