@@ -95,12 +95,12 @@ fn run(command: Command) {
 
 // The limits can't list a name beside OUT, so this adds two places to their `config`, and `join`
 // and `status` reach no more than their job. The rename needs OUT's folder. That's added last,
-// since an input in it then can't be read through a link that leads elsewhere.
+// since an input in it then can't be read through a link that leads elsewhere. If either can't be
+// added, the run fails when it's denied that place.
 fn run_prepare(kind: Kind, files: [cli.File], out: Path) {
-  work = settings.load(() => Path.read("{given_into().text()}.preparing"))
-    else fail io.error(out, :invalid)
-  done = prepare.run(kind, files.map(file => file.path()), out, work, () => {
-    _ = settings.load(() => Path.read(given_into().setting().parent_folder()))
+  _ = settings.load(() => Path.read("{(try given_into()).text()}.preparing"))
+  done = prepare.run(kind, files.map(file => file.path()), out, "{out}.preparing", () => {
+    _ = settings.load(() => Path.read((try given_into()).setting().parent_folder()))
   })
 
   warn_of_unended(done.unended_inputs)
@@ -108,10 +108,9 @@ fn run_prepare(kind: Kind, files: [cli.File], out: Path) {
 }
 
 // `settings.load` only trusts what's read from the command line inside it.
-fn given_into() -> cli.File {
-  given = cli.given<Options>() catch e { panic("main has read the command line: {e}") }
-  :prepare(:positions(_, options) | :assignments(_, options)) =
-    given.command else panic("the command is prepare")
+fn given_into() -> cli.File? {
+  given = cli.given<Options>() catch _ { return none }
+  :prepare(:positions(_, options) | :assignments(_, options)) = given.command else return none
   options.into
 }
 
