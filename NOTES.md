@@ -1,7 +1,9 @@
 # Notes
 
 ## Open questions
-None.
+- Should a job that's run again with another `--zone`, or without the one it had, be written afresh? The
+  ticket doesn't say. Going on would mix two zones in one file (rule 4), and a `matches.csv` is never
+  replaced, so it's refused, and the other zone needs a new job folder.
 
 ## Rules that must always hold
 1. Every position gets exactly one record, in the order of the positions file.
@@ -22,6 +24,8 @@ None.
 10. `join` accepts OUT, and preparing never changes which assignment wins a tie.
 11. However `prepare` is stopped, even by a power cut, a new OUT is absent or whole, and no input is
     changed.
+12. Every time in `matches.csv` names the same instant as in the input, whatever the zone.
+13. The zone never changes which paddock a position gets, or the order of the records.
 
 ## Other rules
 - Columns are found by name, in any order, and one that's used can't be there twice. Other columns are
@@ -69,6 +73,19 @@ None.
 - `status` exits with 2 if a folder has none of `checkpoint`, `matches.csv.partial` and `matches.csv`,
   as when a join stopped before it began its output. With only `matches.csv.partial`, the job is
   unfinished, with counts of 0. `join` starts a job in any folder.
+
+### Time zones
+- With `--zone`, `time`, `start` and `expiry` each have the offset that applied at their own instant. An
+  offset of zero is written `Z`. A time stays in UTC if its offset isn't a whole number of minutes, or if
+  its local year would be outside 0 to 9999.
+- NAME is case-sensitive, and old names such as `NZ` work. An unknown one exits with 2 before any file is
+  looked at, so it outranks every other failure but a wrong option.
+- From its first checkpoint, a job keeps its zone, even once it's finished. A run in another zone changes
+  nothing and exits with 3. No `--zone` means UTC, as does a job from before there was the option.
+- Two names for one zone count as the same, and one whose offset is always zero counts as UTC.
+- The zones' rules are built into the program. If a later build has other rules for a job's zone, it
+  refuses that job in the same way. `status` still answers.
+- Times in messages are in UTC, whatever the zone.
 
 ### Preparing
 - Each FILE is judged by the rules above for lines and cells, and has to be a regular file. One that's
