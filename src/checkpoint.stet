@@ -4,6 +4,7 @@ import bytes { Bytes }
 import crc
 import ./history { History }
 import ./joiner { Joiner }
+import ./local_time { TimeZone }
 import ./prefix { Prefix }
 
 pub data Counts { assigned: Size = 0, unassigned: Size = 0 }
@@ -24,11 +25,13 @@ pub data Checkpoint {
 pub Checkpoint is Bytes { is_saved = true }
 
 // The job was right up to here, and this checkpoint has all that's needed to keep it right.
-pub spec fn Checkpoint.sums_up(self, past: History) -> Bool { past.leads_to(@joiner, @counts) }
+pub spec fn Checkpoint.sums_up(self, past: History, zone: TimeZone) -> Bool {
+  past.leads_to(@joiner, @counts, zone)
+}
 
 // Where a new job starts.
 pub fn beginning() -> Checkpoint {
-  claim result.sums_up(History {})
+  claim every zone: TimeZone { result.sums_up(History {}, zone) }
   claim result.positions.size == 0 and result.assignments.size == 0 and result.output == Prefix {}
 
   Checkpoint {

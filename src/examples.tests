@@ -119,3 +119,28 @@ pub fn Herd.positions_file(self) -> Text { @layout.apply(positions_file(@positio
 pub fn Herd.assignments_file(self) -> Text { @layout.apply(assignments_file(@assignments())) }
 
 pub fn Herd.plain_output(self) -> Text { plain_output(@positions(), @assignments()) }
+
+// Moves a drawn file's times, so that Auckland's clocks go back at minute 5.
+pub fn at_clock_change(file: Str) -> Text {
+  with_times_moved(file, "2027-04-03T13", "Z", "2027-04-03T14", "Z")
+}
+
+// The same times as its clocks showed them, worked out by hand.
+pub fn at_clock_change_in_auckland(file: Str) -> Text {
+  with_times_moved(file, "2027-04-04T02", "+13:00", "2027-04-04T02", "+12:00")
+}
+
+fn with_times_moved(file: Str, hour: Str, offset: Str, next_hour: Str, next_offset: Str) -> Text {
+  var text = "{file}"
+  for minute in 0..20 {
+    moved = if minute < 5 {
+      "{hour}:{55 + minute}:00{offset}"
+    } else {
+      "{next_hour}:{(minute - 5).zero_pad(2)}:00{next_offset}"
+    }
+
+    text = text.replace("{at(minute)}", moved)
+  }
+
+  text
+}

@@ -7,6 +7,7 @@ import io
 import ./checkpoint { Checkpoint, Counts }
 import ./history { History }
 import ./input { BadLine }
+import ./local_time { TimeZone }
 import ./merge { Merge }
 import ./output
 
@@ -105,7 +106,13 @@ pub fn state(folder: Path) -> State {
 pub data Finished { counts: Counts, unended_inputs: List<Text> }
 
 // Runs the job to its end, from wherever it has got to. It's safe to call again after any failure.
-pub fn run(positions: Path, assignments: Path, folder: Path, interval: Interval) -> Finished {
+pub fn run(
+  positions: Path,
+  assignments: Path,
+  folder: Path,
+  interval: Interval,
+  zone: TimeZone,
+) -> Finished {
   claim never uses files except [
     files.read,
     io.make_folders,
@@ -127,7 +134,7 @@ pub fn run(positions: Path, assignments: Path, folder: Path, interval: Interval)
       and from == found.progress
   }
 
-  claim before output.open(path, kept) {
+  claim before output.open(path, kept, _) {
     path == partial_path(folder) and last merge.open(_, _, from) returned _ and kept == from.output
   }
 
@@ -147,7 +154,9 @@ pub fn run(positions: Path, assignments: Path, folder: Path, interval: Interval)
     last state returned found
       and last Merge.run_batch(merging, out, _) returned _
       and every past: History {
-        if found.progress.sums_up(past) { progress.sums_up(past.then(merging.history(out))) }
+        if found.progress.sums_up(past, zone) {
+          progress.sums_up(past.then(merging.history(out)), zone)
+        }
       }
   }
 
@@ -207,10 +216,10 @@ pub fn run(positions: Path, assignments: Path, folder: Path, interval: Interval)
     return Finished { counts: from.counts, unended_inputs: merging.unended_inputs() }
   }
 
-  var out = output.open(partial_path(folder), from.output)
+  var out = output.open(partial_path(folder), from.output, zone)
   loop {
     invariant every past: History {
-      if from.sums_up(past) { merging.carries_on(past, out) }
+      if from.sums_up(past, zone) { merging.carries_on(past, out) }
     }
 
     merging.run_batch(edit out, interval) catch BadLine(bad) {

@@ -3,19 +3,6 @@ import time { Timestamp }
 import tzdata
 import zone
 
-// The offset only says how the instant is written.
-pub data LocalTime { instant: Timestamp, offset: time.Offset }
-
-pub LocalTime is Shown, FromText {
-  // This falls back to UTC if the local year would be outside 0 to 9999.
-  fn text(self) -> Text { @instant.format_with_offset(@offset) }
-
-  fn read(text: Str) -> LocalTime? {
-    (instant, offset) = Timestamp.parse_zoned(text) catch _ { return none }
-    LocalTime { instant, offset }
-  }
-}
-
 pub data UnknownZone { name: Text }
 
 // UTC has no rules to look up.
@@ -29,10 +16,23 @@ pub fn zone_named(name: Str) -> TimeZone {
   TimeZone { rules }
 }
 
-pub fn TimeZone.local(self, instant: Timestamp) -> LocalTime {
-  seconds = @rules?.offset_at(instant.moment()).seconds else 0
+// The offset to write `instant` with, in minutes.
+fn TimeZone.offset_at(self, instant: Timestamp) -> time.Offset {
+  rules = @rules else return 0
+  seconds = rules.offset_at(instant.moment()).seconds
 
   // RFC 3339 has no seconds in an offset, and rounding one would show a time that no clock did.
-  minutes = if seconds % 60 == 0 { seconds / 60 } else { 0 }
-  LocalTime { instant, offset: time.Offset.of(minutes) else panic("no zone is a day from UTC") }
+  if seconds % 60 != 0 { return 0 }
+  time.Offset.of(seconds / 60) else panic("no zone is a day from UTC")
+}
+
+// Read as RFC 3339, the text is this instant, to the nanosecond.
+pub spec fn names(text: Str, instant: Timestamp) -> Bool {
+  time.parsed_timestamp(text) is some((seconds, nanos, _))
+    and (seconds, nanos) == instant.to_parts()
+}
+
+// A time whose local year would be outside 0 to 9999 comes out in UTC.
+pub fn TimeZone.format(self, instant: Timestamp) -> Text {
+  instant.format_with_offset(@offset_at(instant))
 }

@@ -2,7 +2,7 @@ fn instant_of(text: Str) -> Timestamp {
   Timestamp.parse(text) catch e { panic("{text}: {e}") }
 }
 
-fn written(name: Str, text: Str) -> Text { "{zone_named(name).local(instant_of(text))}" }
+fn written(name: Str, text: Str) -> Text { zone_named(name).format(instant_of(text)) }
 
 test "a time has the offset of its own instant, to the nanosecond" {
   (name, given, expected) = each(
@@ -44,13 +44,13 @@ test "every zone writes a time that reads back as the same instant" {
   given = years.flat_map(year => ["{year}-01-01T00:00:00Z", "{year}-12-31T23:59:59.000000001Z"])
   for name in tzdata.names() {
     found = zone_named(name)
-    for instant in given.map(instant_of) { expect instant_of("{found.local(instant)}") == instant }
+    for instant in given.map(instant_of) { expect instant_of(found.format(instant)) == instant }
   }
 }
 
 test "UTC writes a time as it always was" (nanos: Int) {
   instant = Timestamp.from_nanos(nanos)
-  expect "{utc().local(instant)}" == "{instant}"
+  expect utc().format(instant) == "{instant}"
 }
 
 test "only a name in the database is a zone" {

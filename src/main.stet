@@ -8,6 +8,7 @@ import ./draft { Draft }
 import ./input { BadLine, InputChanged }
 import ./job { Busy, CheckpointLost, InputIsOutput, OutputMissing }
 import ./joiner { Joiner }
+import ./local_time
 import ./output { Output, OutputChanged }
 import ./prepare { AlreadyThere, BadLines, InputInTheWay }
 import ./records { Kind, has_stray_space }
@@ -80,8 +81,13 @@ fn run(command: Command) {
     :prepare(:positions(files, options)) => run_prepare(:position, files, options.into.path())
     :prepare(:assignments(files, options)) => run_prepare(:assignment, files, options.into.path())
     :join(join) => {
-      done =
-        job.run(join.positions.path(), join.assignments.path(), join.job.path(), join.save_every)
+      done = job.run(
+        join.positions.path(),
+        join.assignments.path(),
+        join.job.path(),
+        join.save_every,
+        local_time.utc(),
+      )
       warn_of_unended(done.unended_inputs)
       Console.print("finished: {done.counts.summary()}")
     }

@@ -2,21 +2,37 @@ import io
 import system { FakeDisk }
 import ./examples { Herd, assignments_file, positions_file }
 import ./input { InputChanged }
+import ./local_time { TimeZone }
 import ./output
 
 with Fs, Disk, FileInfo, FileControl = FakeDisk.new()
 
 // Resumes from `saved`, takes one record, and returns the new checkpoint. The run then gets further
 // ahead, as one does that's killed before its next save.
-fn one_run(saved: [u8], unsaved_steps: Int) -> (List<u8>, Bool) {
+fn one_run(saved: [u8], unsaved_steps: Int, zone: TimeZone) -> (List<u8>, Bool) {
   from = checkpoint.decode(saved) else panic("the checkpoint is damaged")
-  var merging = open("p.csv", "a.csv", from), out = output.open("out.csv", from.output)
+  var merging = open("p.csv", "a.csv", from), out = output.open("out.csv", from.output, zone)
   merging.run_batch(edit out, 1)
   progress = merging.checkpoint(out.sync())
   is_done = merging.is_done()
   for _ in 0..unsaved_steps { merging.run_batch(edit out, 1) }
   _ = out.sync()
   (checkpoint.encode(progress), is_done)
+}
+
+fn expect_joins_a_record_at_a_time(herd: Herd, unsaved_steps: Int, zone: TimeZone, whole: Str) {
+  var saved = checkpoint.encode(checkpoint.beginning())
+
+  // Each run takes exactly one record, so none is taken twice or skipped.
+  runs = max(herd.stays.size + herd.reports.size, 1)
+  for run in 1..=runs {
+    (next, is_done) = one_run(saved, unsaved_steps, zone)
+    expect is_done == (run == runs)
+    saved = next
+  }
+
+  expect io.read_text("out.csv") == whole
+  expect checkpoint.decode(saved)?.counts == examples.counts_in(whole)
 }
 
 type UnsavedSteps = Int where 0 <= it <= 3
@@ -27,18 +43,18 @@ test "a join that's stopped after every record gives the plain join" (
 ) {
   io.save("p.csv", herd.positions_file())
   io.save("a.csv", herd.assignments_file())
-  var saved = checkpoint.encode(checkpoint.beginning())
+  expect_joins_a_record_at_a_time(herd, unsaved_steps, local_time.utc(), herd.plain_output())
+}
 
-  // Each run takes exactly one record, so none is taken twice or skipped.
-  runs = max(herd.stays.size + herd.reports.size, 1)
-  for run in 1..=runs {
-    (next, is_done) = one_run(saved, unsaved_steps)
-    expect is_done == (run == runs)
-    saved = next
-  }
-
-  expect io.read_text("out.csv") == herd.plain_output()
-  expect checkpoint.decode(saved)?.counts == examples.counts_in(herd.plain_output())
+test "so does one in a zone whose clocks go back among the records" (
+  herd: Herd,
+  unsaved_steps: UnsavedSteps,
+) {
+  io.save("p.csv", examples.at_clock_change(herd.positions_file()))
+  io.save("a.csv", examples.at_clock_change(herd.assignments_file()))
+  whole = examples.at_clock_change_in_auckland(herd.plain_output())
+  zone = local_time.zone_named("Pacific/Auckland")
+  expect_joins_a_record_at_a_time(herd, unsaved_steps, zone, whole)
 }
 
 // Saves both inputs without their `missing`th record, counting through the positions and then the
@@ -61,7 +77,8 @@ fn save_without(herd: Herd, missing: Int) -> Int {
 
 // Resumes from `from`, and takes `count` records or as many as are left.
 fn resume(from: Checkpoint, count: Int) -> Checkpoint {
-  var merging = open("p.csv", "a.csv", from), out = output.open("out.csv", from.output)
+  var merging = open("p.csv", "a.csv", from)
+  var out = output.open("out.csv", from.output, local_time.utc())
   merging.run_batch(edit out, count)
   merging.checkpoint(out.sync())
 }

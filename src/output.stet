@@ -1,7 +1,7 @@
 // Appends one record for each position to the output file.
 import csv
 import io
-import time { Timestamp }
+import ./local_time { TimeZone }
 import ./prefix { Prefix }
 import ./records { Assignment, Position }
 
@@ -9,44 +9,45 @@ const flush_bytes = 256 << 10
 
 pub type Status = assigned | unassigned
 
+// It borrows what it can, since one is made for each position.
 pub data Record {
-  collar: Text,
-  time: Timestamp,
-  latitude: Text,
-  longitude: Text,
+  collar: Str,
+  time: Text,
+  latitude: Str,
+  longitude: Str,
   status: Status,
-  paddock: Text?,
-  start: Timestamp?,
-  expiry: Timestamp?,
+  paddock: Str?,
+  start: Text?,
+  expiry: Text?,
 }
 
 Record is csv.Csv
 
 // The record repeats the position, and then gives the assignment or says that there was none.
-pub spec fn Record.reports(self, position: Position, found: Assignment?) -> Bool {
+pub spec fn Record.reports(self, position: Position, found: Assignment?, zone: TimeZone) -> Bool {
   @collar == position.collar
-    and @time == position.time
+    and @time == zone.format(position.time)
     and @latitude == position.latitude
     and @longitude == position.longitude
     and match found {
       some(assignment) => @status is :assigned
         and @paddock == assignment.paddock
-        and @start == assignment.start
-        and @expiry == assignment.expiry
+        and @start == zone.format(assignment.start)
+        and @expiry == zone.format(assignment.expiry)
       none => @status is :unassigned and @paddock is none and @start is none and @expiry is none
     }
 }
 
-fn record_of(position: Position, found: Assignment?) -> Record {
+fn record_of(position: Position, found: Assignment?, zone: TimeZone) -> Record {
   Record {
     collar: position.collar,
-    time: position.time,
+    time: zone.format(position.time),
     latitude: position.latitude,
     longitude: position.longitude,
     status: if found is none { :unassigned } else { :assigned },
     paddock: found?.paddock,
-    start: found?.start,
-    expiry: found?.expiry,
+    start: found.map(assignment => zone.format(assignment.start)),
+    expiry: found.map(assignment => zone.format(assignment.expiry)),
   }
 }
 
@@ -57,16 +58,19 @@ pub unique type Output {
   file: io.File,
   pending: csv.Writer,
   pub readonly written: Prefix,
+  pub readonly zone: TimeZone,
 
   // Every record that this run has given to the CSV writer.
   pub readonly appended: ProofOnly<List<Record>> = proof_only([]),
 }
   claim every method except [append] { @appended == old @appended }
+  claim every method { identical(@zone, old @zone) }
 
 // Opens the file to append after `kept`, which is empty for a new job. Whatever follows that part
 // was written after the last checkpoint, so it's cut off, and the join will write it again.
-pub fn open(path: Path, kept: Prefix) -> Output {
+pub fn open(path: Path, kept: Prefix, zone: TimeZone) -> Output {
   claim if succeeds { result.written == kept and result.appended.is_empty() }
+  claim if succeeds { identical(result.zone, zone) }
 
   // The file is cut to exactly that part, and isn't touched until that part has passed its check.
   claim if succeeds {
@@ -97,7 +101,7 @@ pub fn open(path: Path, kept: Prefix) -> Output {
     pending.use_header(csv.column_names<Record>())
   }
 
-  Output { file, pending, written: kept }
+  Output { file, pending, written: kept, zone }
 }
 
 // Fails unless the file is exactly `whole`.
@@ -111,10 +115,10 @@ pub fn Output.append(edit self, position: Position, found: Assignment?) {
   // It writes exactly one record, which has this position and this answer.
   claim csv.Writer.write_record.calls.size == 1
   claim last csv.Writer.write_record<Record>(_, record) returned _
-    and record.reports(position, found)
+    and record.reports(position, found, @zone)
     and @appended == old @appended + [record]
 
-  record = record_of(position, found)
+  record = record_of(position, found, @zone)
   @pending.write_record(record) catch e { panic("a record fits its header: {e}") }
   @appended = proof_only(@appended + [record])
   if @pending.pending_bytes() >= flush_bytes { @flush() }
