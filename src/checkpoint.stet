@@ -4,7 +4,7 @@ import bytes { Bytes }
 import crc
 import ./history { History }
 import ./joiner { Joiner }
-import ./local_time { TimeZone }
+import ./local_time { TimeZone, ZoneId }
 import ./prefix { Prefix }
 
 pub data Counts { assigned: Size = 0, unassigned: Size = 0 }
@@ -20,6 +20,7 @@ pub data Checkpoint {
   output: Prefix,
   joiner: Joiner,
   counts: Counts,
+  zone: ZoneId = ZoneId {},  // A job from before there were zones is in UTC.
 }
 
 pub Checkpoint is Bytes { is_saved = true }
@@ -27,6 +28,11 @@ pub Checkpoint is Bytes { is_saved = true }
 // The job was right up to here, and this checkpoint has all that's needed to keep it right.
 pub spec fn Checkpoint.sums_up(self, past: History, zone: TimeZone) -> Bool {
   past.leads_to(@joiner, @counts, zone)
+}
+
+// One file never mixes two zones. A job that has saved no output can take any.
+pub fn Checkpoint.suits(self, zone: ZoneId) -> Bool {
+  @output.size == 0 or @zone.checksum == zone.checksum
 }
 
 // Where a new job starts.

@@ -8,6 +8,7 @@ fn sample() -> Checkpoint {
   checkpoint.joiner.add(assignment("A", 0, 100, "North"))
   checkpoint.joiner.add(assignment("A", 10, 20, "Yard"))
   checkpoint.counts = Counts { assigned: 3, unassigned: 4 }
+  checkpoint.zone = ZoneId { name: "Pacific/Auckland", checksum: 5 }
   checkpoint
 }
 

@@ -20,6 +20,9 @@ pub data CheckpointLost { file: Text }
 // There's a checkpoint, but no output under either of its names.
 pub data OutputMissing { folder: Text }
 
+// The job's output is in another zone than this run's, or by other rules for the same one.
+pub data ZoneChanged { saved: Text, given: Text }
+
 // Another run has the job.
 pub data Busy {}
 
@@ -210,6 +213,10 @@ pub fn run(
   io.sync(folder)
 
   State { stage, progress: from } = state(folder)
+  if not from.suits(zone.id) {
+    fail ZoneChanged { saved: from.zone.name, given: zone.id.name }
+  }
+
   var merging = merge.open(positions, assignments, from)
   if stage is :finished {
     merging.fail_if_longer()
@@ -229,7 +236,7 @@ pub fn run(
 
     merging.fail_if_edited()
     synced = out.sync()
-    save(folder, merging.checkpoint(synced))
+    save(folder, merging.checkpoint(synced, zone.id))
     if merging.is_done() { break }
   }
 

@@ -1,19 +1,31 @@
 // How the output writes an instant: as the clocks of one time zone showed it.
+import crc
 import time { Timestamp }
 import tzdata
 import zone
 
 pub data UnknownZone { name: Text }
 
-// UTC has no rules to look up.
-pub type TimeZone { rules: zone.Zone? }
+// What a job saves of its zone. The checksum is of the zone's rules, so it's the same under another
+// name, and differs if a later build has newer rules. The defaults stand for UTC.
+pub data ZoneId { name: Text = "UTC", checksum: u64 = 0 }
 
-pub fn utc() -> TimeZone { TimeZone { rules: none } }
+// UTC has no rules to look up.
+pub type TimeZone { pub readonly id: ZoneId, rules: zone.Zone? }
+
+pub fn utc() -> TimeZone { TimeZone { id: ZoneId {}, rules: none } }
 
 // The database is built in, so the computer's own zone and its files make no difference.
 pub fn zone_named(name: Str) -> TimeZone {
-  rules = tzdata.load(name) else fail UnknownZone { name }
-  TimeZone { rules }
+  file = tzdata.tzif(name) else fail UnknownZone { name }
+  rules = zone.parse_tzif(file) else panic("the database's own files are valid")
+  if is_always_utc(rules) { return utc() }
+  TimeZone { id: ZoneId { name, checksum: crc.crc64(0, file) }, rules }
+}
+
+fn is_always_utc(rules: zone.Zone) -> Bool {
+  earliest = Moment.from_ms(time.min_millis)
+  rules.offset_at(earliest).seconds == 0 and rules.next_change(earliest) is none
 }
 
 // The offset to write `instant` with, in minutes.

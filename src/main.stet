@@ -6,9 +6,9 @@ import settings
 import system
 import ./draft { Draft }
 import ./input { BadLine, InputChanged }
-import ./job { Busy, CheckpointLost, InputIsOutput, OutputMissing }
+import ./job { Busy, CheckpointLost, InputIsOutput, OutputMissing, ZoneChanged }
 import ./joiner { Joiner }
-import ./local_time
+import ./local_time { UnknownZone }
 import ./output { Output, OutputChanged }
 import ./prepare { AlreadyThere, BadLines, InputInTheWay }
 import ./records { Kind, has_stray_space }
@@ -54,6 +54,7 @@ data Join {
   assignments: cli.File,               // CSV with collar, start, expiry and paddock
   job: cli.File,                       // the folder for the output and the saved progress
   save_every: job.Interval = 100_000,  // save progress after this many input records
+  zone: Text = "UTC",                  // write times in this zone, such as Pacific/Auckland
 }
 
 data Status {
@@ -68,7 +69,8 @@ Join is cli.Cli {
   positions as "--positions FILE",
   assignments as "--assignments FILE",
   job as "--job FOLDER",
-  save_every as "--save-every N"
+  save_every as "--save-every N",
+  zone as "--zone NAME"
 }
 
 Status is cli.Cli { job as "--job FOLDER" }
@@ -81,12 +83,13 @@ fn run(command: Command) {
     :prepare(:positions(files, options)) => run_prepare(:position, files, options.into.path())
     :prepare(:assignments(files, options)) => run_prepare(:assignment, files, options.into.path())
     :join(join) => {
+      zone = local_time.zone_named(join.zone)
       done = job.run(
         join.positions.path(),
         join.assignments.path(),
         join.job.path(),
         join.save_every,
-        local_time.utc(),
+        zone,
       )
       warn_of_unended(done.unended_inputs)
       Console.print("finished: {done.counts.summary()}")
@@ -141,9 +144,15 @@ fn main() -> u8 {
       BadLine(bad) => report(1, bad.text())
       InputIsOutput(same) => report(2, "{same.file} is this job's output, so it can't be an input")
       NoJob(empty) => report(2, "{empty.folder} has no job in it")
+      UnknownZone(unknown) => report(2, "{unknown.name} isn't a known time zone")
       Busy(_) => report(4, "this job is already running")
       InputChanged(changed) => cannot_resume("{changed.file} isn't the file that this job joined")
       OutputChanged(changed) => cannot_resume("{changed.file} isn't the file that this job wrote")
+      ZoneChanged(zones) => if zones.saved == zones.given {
+        cannot_resume("the rules for {zones.saved} have changed since this job began")
+      } else {
+        cannot_resume("this job's times are in {zones.saved}, not {zones.given}")
+      }
       CheckpointLost(lost) => cannot_resume("{lost.file} is missing or damaged")
       OutputMissing(missing) => report(
         3,

@@ -3,6 +3,7 @@ import ./checkpoint { Checkpoint, Counts }
 import ./history { History }
 import ./input { Input }
 import ./joiner { Joiner, OutOfOrder }
+import ./local_time { ZoneId }
 import ./output { Output }
 import ./prefix { Prefix }
 import ./records { Assignment, Position }
@@ -76,9 +77,9 @@ fn Merge.fail_if_overtaken(self) {
   }
 }
 
-// `synced` is the output that the steps so far have written.
-pub fn Merge.checkpoint(self, synced: Prefix) -> Checkpoint {
-  claim @is_at(result) and result.output == synced
+// `synced` is the output that the steps so far have written, with its times in `zone`.
+pub fn Merge.checkpoint(self, synced: Prefix, zone: ZoneId) -> Checkpoint {
+  claim @is_at(result) and result.output == synced and result.zone == zone
 
   Checkpoint {
     positions: @positions.taken,
@@ -86,6 +87,7 @@ pub fn Merge.checkpoint(self, synced: Prefix) -> Checkpoint {
     output: synced,
     joiner: @joiner,
     counts: @counts,
+    zone,
   }
 }
 

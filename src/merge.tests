@@ -13,7 +13,7 @@ fn one_run(saved: [u8], unsaved_steps: Int, zone: TimeZone) -> (List<u8>, Bool) 
   from = checkpoint.decode(saved) else panic("the checkpoint is damaged")
   var merging = open("p.csv", "a.csv", from), out = output.open("out.csv", from.output, zone)
   merging.run_batch(edit out, 1)
-  progress = merging.checkpoint(out.sync())
+  progress = merging.checkpoint(out.sync(), out.zone.id)
   is_done = merging.is_done()
   for _ in 0..unsaved_steps { merging.run_batch(edit out, 1) }
   _ = out.sync()
@@ -80,7 +80,7 @@ fn resume(from: Checkpoint, count: Int) -> Checkpoint {
   var merging = open("p.csv", "a.csv", from)
   var out = output.open("out.csv", from.output, local_time.utc())
   merging.run_batch(edit out, count)
-  merging.checkpoint(out.sync())
+  merging.checkpoint(out.sync(), out.zone.id)
 }
 
 test "a record that's added in order between runs is joined, unless the job is past it" (
