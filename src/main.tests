@@ -1034,3 +1034,25 @@ test "a job from before there were zones is in UTC" with scenarios {
     expect_cannot_resume("this job's times are in UTC, not Pacific/Auckland", join_in_auckland)
   })
 }
+
+test "whatever fails, a job that's run again in another zone never mixes the two" with scenarios {
+  set_time_limit(120s)
+  (first, second) = ("{join_in_auckland} --save-every 4", "{join} --save-every 4")
+  with_tool(() => {
+    run_with_faults(first, second)
+    (command, whole) = if saved_progress().zone.name == "UTC" {
+      (second, matches)
+    } else {
+      (first, auckland_matches)
+    }
+
+    expect_consistent(whole)
+    expect_joins_to(whole, command)
+  })
+}
+
+test "two joins at once in different zones act as if one ran after the other" with scenarios {
+  with_tool(() => {
+    check_concurrent("{join_in_auckland} --save-every 4", join, busy: ["already running"])
+  })
+}

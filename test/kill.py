@@ -2,6 +2,7 @@
 """Kills the built program again and again, and compares its output with a plain join's."""
 import os
 import random
+import re
 import subprocess
 import time
 
@@ -112,3 +113,20 @@ assert kills_ahead > 0, "no kill left records that came after the checkpoint"
 subprocess.run(join("flushed", 50_000), check=True)
 assert output("flushed") == expected, "the resumed output differs"
 print(f"killed {kills_ahead} times with the output ahead of the checkpoint")
+
+# New Zealand kept to +12:00 all through 1970. After each kill, a run that forgets the zone is refused.
+local = {stamp: time.strftime("%Y-%m-%dT%H:%M:%S+12:00", time.gmtime(3600 * (hour + 12)))
+         for hour, stamp in enumerate(stamps)}
+partial, in_auckland = "local/matches.csv.partial", ["--zone", "Pacific/Auckland"]
+for quarters in range(1, 4):
+    process = subprocess.Popen(join("local", 1000) + in_auckland)
+    try:
+        while process.poll() is None and size(partial) < len(expected) * quarters // 4:
+            pass
+    finally:
+        process.kill()
+    assert process.wait() in (-9, 0), "a resumed run failed"
+    assert subprocess.run(join("local", 1000), capture_output=True).returncode == 3
+
+subprocess.run(join("local", 1000) + in_auckland, check=True)
+assert output("local") == re.sub("1970-[^Z]*Z", lambda found: local[found[0]], expected)
