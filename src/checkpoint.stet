@@ -4,7 +4,7 @@ import bytes { Bytes }
 import crc
 import ./history { History }
 import ./joiner { Joiner }
-import ./local_time { TimeZone, ZoneId }
+import ./local_time { ZoneId }
 import ./prefix { Prefix }
 
 pub data Counts { assigned: Size = 0, unassigned: Size = 0 }
@@ -26,9 +26,7 @@ pub data Checkpoint {
 pub Checkpoint is Bytes { is_saved = true }
 
 // The job was right up to here, and this checkpoint has all that's needed to keep it right.
-pub spec fn Checkpoint.sums_up(self, past: History, zone: TimeZone) -> Bool {
-  past.leads_to(@joiner, @counts, zone)
-}
+pub spec fn Checkpoint.sums_up(self, past: History) -> Bool { past.leads_to(@joiner, @counts) }
 
 // One file never mixes two zones. A job that has saved no output can take any.
 pub fn Checkpoint.suits(self, zone: ZoneId) -> Bool {
@@ -37,7 +35,7 @@ pub fn Checkpoint.suits(self, zone: ZoneId) -> Bool {
 
 // Where a new job starts.
 pub fn beginning() -> Checkpoint {
-  claim every zone: TimeZone { result.sums_up(History {}, zone) }
+  claim result.sums_up(History {})
   claim result.positions.size == 0 and result.assignments.size == 0 and result.output == Prefix {}
 
   Checkpoint {

@@ -141,6 +141,17 @@ pub fn run(
     path == partial_path(folder) and last merge.open(_, _, from) returned _ and kept == from.output
   }
 
+  // The output is written in this run's zone, which every checkpoint records. A job that has saved
+  // any output only goes on, or counts as finished, if the zone that it recorded has the same
+  // rules.
+  claim before output.Output.append(out, _, _) { identical(out.zone, zone) }
+  claim before save(_, progress) { progress.zone == zone.id }
+  claim before merge.open(_, _, from) {
+    from.output.size == 0 or from.zone.checksum == zone.id.checksum
+  }
+
+  claim if succeeds { merge.open returned _ }
+
   // They're saved as one too, as the latest batch left them, once all its output has been synced.
   claim before save(into, progress) {
     into == folder
@@ -157,9 +168,7 @@ pub fn run(
     last state returned found
       and last Merge.run_batch(merging, out, _) returned _
       and every past: History {
-        if found.progress.sums_up(past, zone) {
-          progress.sums_up(past.then(merging.history(out)), zone)
-        }
+        if found.progress.sums_up(past) { progress.sums_up(past.then(merging.history(out))) }
       }
   }
 
@@ -226,7 +235,7 @@ pub fn run(
   var out = output.open(partial_path(folder), from.output, zone)
   loop {
     invariant every past: History {
-      if from.sums_up(past, zone) { merging.carries_on(past, out) }
+      if from.sums_up(past) { merging.carries_on(past, out) }
     }
 
     merging.run_batch(edit out, interval) catch BadLine(bad) {

@@ -44,7 +44,41 @@ pub spec fn names(text: Str, instant: Timestamp) -> Bool {
     and (seconds, nanos) == instant.to_parts()
 }
 
+// The text is this zone's one way to write the instant.
+pub spec fn TimeZone.shows(self, text: Str, instant: Timestamp) -> Bool {
+  opaque
+
+  claim if result { names(text, instant) }
+
+  (seconds, nanos) = instant.to_parts()
+  fraction = time.without_trailing_zeros(zero_padded(nanos, 9))
+  names(text, instant) and text == time.timestamp_text(seconds, fraction, @minutes_due(instant))
+}
+
+// The zone's offset at that instant, or 0 if that isn't whole minutes or takes the year out of
+// range.
+spec fn TimeZone.minutes_due(self, instant: Timestamp) -> Int {
+  rules = @rules else return 0
+  offset = rules.offset_at(instant.moment()).seconds
+  local_millis = (instant.to_parts().0 + offset) * 1000
+  if offset % 60 == 0 and time.min_millis <= local_millis <= time.max_millis {
+    offset / 60
+  } else {
+    0
+  }
+}
+
 // A time whose local year would be outside 0 to 9999 comes out in UTC.
 pub fn TimeZone.format(self, instant: Timestamp) -> Text {
+  claim @shows(result, instant)
+  claim time.parsed_timestamp(result) is some((_, _, minutes)) and minutes == @minutes_due(instant)
+
+  spec (whole, nanos) = instant.to_parts()
+  proof time.fraction_digits_give_nanos(nanos)
+  proof time.timestamp_round_trip(
+    whole,
+    time.without_trailing_zeros(zero_padded(nanos, 9)),
+    @offset_at(instant),
+  )
   instant.format_with_offset(@offset_at(instant))
 }

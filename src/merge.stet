@@ -34,7 +34,7 @@ pub spec fn Merge.history(self, out: Output) -> History {
 
 // Earlier runs did `past`, and the job is still right with what this one has added.
 pub spec fn Merge.carries_on(self, past: History, out: Output) -> Bool {
-  past.then(@history(out)).leads_to(@joiner, @counts, out.zone)
+  past.then(@history(out)).leads_to(@joiner, @counts)
 }
 
 pub fn open(positions: Path, assignments: Path, from: Checkpoint) -> Merge {

@@ -1,7 +1,8 @@
 // Appends one record for each position to the output file.
 import csv
 import io
-import ./local_time { TimeZone }
+import time { Timestamp }
+import ./local_time { TimeZone, names }
 import ./prefix { Prefix }
 import ./records { Assignment, Position }
 
@@ -9,8 +10,48 @@ const flush_bytes = 256 << 10
 
 pub type Status = assigned | unassigned
 
-// It borrows what it can, since one is made for each position.
+// What's said of a position, whatever the zone. It borrows, since one is made for each position.
 pub data Record {
+  collar: Str,
+  time: Timestamp,
+  latitude: Str,
+  longitude: Str,
+  status: Status,
+  paddock: Str?,
+  start: Timestamp?,
+  expiry: Timestamp?,
+}
+
+// The record repeats the position, and then gives the assignment or says that there was none.
+pub spec fn Record.reports(self, position: Position, found: Assignment?) -> Bool {
+  @collar == position.collar
+    and @time == position.time
+    and @latitude == position.latitude
+    and @longitude == position.longitude
+    and match found {
+      some(assignment) => @status is :assigned
+        and @paddock == assignment.paddock
+        and @start == assignment.start
+        and @expiry == assignment.expiry
+      none => @status is :unassigned and @paddock is none and @start is none and @expiry is none
+    }
+}
+
+fn record_of(position: Position, found: Assignment?) -> Record {
+  Record {
+    collar: position.collar,
+    time: position.time,
+    latitude: position.latitude,
+    longitude: position.longitude,
+    status: if found is none { :unassigned } else { :assigned },
+    paddock: found?.paddock,
+    start: found?.start,
+    expiry: found?.expiry,
+  }
+}
+
+// A record as it's written, with its times in the output's zone.
+pub data Line {
   collar: Str,
   time: Text,
   latitude: Str,
@@ -21,33 +62,50 @@ pub data Record {
   expiry: Text?,
 }
 
-Record is csv.Csv
+Line is csv.Csv
 
-// The record repeats the position, and then gives the assignment or says that there was none.
-pub spec fn Record.reports(self, position: Position, found: Assignment?, zone: TimeZone) -> Bool {
-  @collar == position.collar
-    and @time == zone.format(position.time)
-    and @latitude == position.latitude
-    and @longitude == position.longitude
-    and match found {
-      some(assignment) => @status is :assigned
-        and @paddock == assignment.paddock
-        and @start == zone.format(assignment.start)
-        and @expiry == zone.format(assignment.expiry)
-      none => @status is :unassigned and @paddock is none and @start is none and @expiry is none
-    }
+pub spec fn Line.writes(self, record: Record, zone: TimeZone) -> Bool {
+  @collar == record.collar
+    and zone.shows(@time, record.time)
+    and @latitude == record.latitude
+    and @longitude == record.longitude
+    and @status == record.status
+    and @paddock == record.paddock
+    and shows_if_any(zone, @start, record.start)
+    and shows_if_any(zone, @expiry, record.expiry)
 }
 
-fn record_of(position: Position, found: Assignment?, zone: TimeZone) -> Record {
-  Record {
-    collar: position.collar,
-    time: zone.format(position.time),
-    latitude: position.latitude,
-    longitude: position.longitude,
-    status: if found is none { :unassigned } else { :assigned },
-    paddock: found?.paddock,
-    start: found.map(assignment => zone.format(assignment.start)),
-    expiry: found.map(assignment => zone.format(assignment.expiry)),
+spec fn shows_if_any(zone: TimeZone, cell: Text?, instant: Timestamp?) -> Bool {
+  given = instant else return cell is none
+  cell is some(text) and zone.shows(text, given)
+}
+
+// Whatever the zone, each time that's written is the instant that the input gave.
+pub proof fn no_time_is_moved(line: Line, record: Record, zone: TimeZone) {
+  require line.writes(record, zone)
+
+  claim names(line.time, record.time)
+  claim if record.start is some(start) { line.start is some(text) and names(text, start) }
+  claim if record.expiry is some(expiry) { line.expiry is some(text) and names(text, expiry) }
+}
+
+// So a resumed job writes the same lines, as long as it keeps its zone.
+pub proof fn a_record_has_one_line(first: Line, second: Line, record: Record, zone: TimeZone) {
+  require first.writes(record, zone) and second.writes(record, zone)
+
+  claim first == second
+}
+
+fn line_of(record: Record, zone: TimeZone) -> Line {
+  Line {
+    collar: record.collar,
+    time: zone.format(record.time),
+    latitude: record.latitude,
+    longitude: record.longitude,
+    status: record.status,
+    paddock: record.paddock,
+    start: record.start.map(start => zone.format(start)),
+    expiry: record.expiry.map(expiry => zone.format(expiry)),
   }
 }
 
@@ -95,11 +153,7 @@ pub fn open(path: Path, kept: Prefix, zone: TimeZone) -> Output {
   file.resize(kept.size)
 
   var pending = csv.Writer.for_programs(',', line_ending: :lf)
-  if is_new {
-    pending.write_header<Record>()
-  } else {
-    pending.use_header(csv.column_names<Record>())
-  }
+  if is_new { pending.write_header<Line>() } else { pending.use_header(csv.column_names<Line>()) }
 
   Output { file, pending, written: kept, zone }
 }
@@ -114,12 +168,16 @@ pub fn verify(path: Path, whole: Prefix) {
 pub fn Output.append(edit self, position: Position, found: Assignment?) {
   // It writes exactly one record, which has this position and this answer.
   claim csv.Writer.write_record.calls.size == 1
-  claim last csv.Writer.write_record<Record>(_, record) returned _
-    and record.reports(position, found, @zone)
+  claim @appended.last() is some(record)
+    and record.reports(position, found)
     and @appended == old @appended + [record]
 
-  record = record_of(position, found, @zone)
-  @pending.write_record(record) catch e { panic("a record fits its header: {e}") }
+  claim last csv.Writer.write_record<Line>(_, line) returned _
+    and @appended.last() is some(record)
+    and line.writes(record, @zone)
+
+  record = record_of(position, found)
+  @pending.write_record(line_of(record, @zone)) catch e { panic("a record fits its header: {e}") }
   @appended = proof_only(@appended + [record])
   if @pending.pending_bytes() >= flush_bytes { @flush() }
 }
