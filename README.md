@@ -91,11 +91,36 @@ in one file took a minute and no more memory. It grows only with very long lines
 different positions at one collar and instant: a million of those took 100 MB. Leave free disk space
 of two or three times the inputs' size.
 
+## In your own time
+`matches.csv` is in UTC, whatever the computer's own zone is. For local times, give `join` a name from
+the IANA time zone database, such as `Pacific/Auckland` or `America/Denver`:
+
+```sh
+tmp/collars join --positions tmp/april-p.csv --assignments tmp/april-a.csv --job tmp/april-nz \
+  --zone Pacific/Auckland
+cat tmp/april-nz/matches.csv
+```
+```text
+finished: 3 joined, 2 assigned, 1 unassigned
+collar,time,latitude,longitude,status,paddock,start,expiry
+10,2027-04-04T02:30:00+13:00,-43.55,172.65,assigned,North,2027-04-01T13:00:00+13:00,2027-05-01T12:00:00+12:00
+9,2027-04-04T02:30:00+13:00,-43.52,172.62,unassigned,,,
+9,2027-04-04T02:10:00+12:00,-43.53,172.63,assigned,Yard,2027-04-04T02:00:00+12:00,2027-04-04T03:00:00+12:00
+```
+
+- Each time has the offset of its own instant, and zero is `Z`. It stays in UTC if that offset isn't
+  whole minutes, as before standard time, or if its local year would be outside 0 to 9999.
+- The zone is only for the output. Every time in an input still needs its own `Z` or offset.
+- A job keeps its zone, so **give the same `--zone` when you run it again**. For another zone, use a new
+  job folder.
+- The database (release 2026f) is built into the program. If a country changes its clocks after that,
+  build it again with a newer Stet.
+
 ## Inputs and ties
 Both files are UTF-8 CSV with a header, and one record on each line. Times are RFC 3339, with `Z` or
-an offset, and are written out in UTC. `join` needs each sorted by collar, comparing bytes (so `C10` comes
-before `C2`), and then by `time` or `start`. A collar or a paddock can't begin or end with a space, a
-tab or a no-break space.
+an offset. `join` needs each file sorted by collar, comparing bytes (so `C10` comes before `C2`), and
+then by `time` or `start`. A collar or a paddock can't begin or end with a space, a tab or a no-break
+space.
 
 - An assignment is in force at its start, and no longer at its expiry.
 - Of those in force, the one that started last wins.
@@ -110,20 +135,21 @@ be noticed.
 The job's folder holds `checkpoint` and `matches.csv.partial`, which becomes `matches.csv` only when
 the job is finished. After every 100,000 input records (`--save-every N`), the output is synced. Then
 one atomic save records the place in both inputs, the output's length, a checksum of each of those
-three parts, and the assignments that can still apply. A resumed run checks all three, and cuts off
-any output that came after the checkpoint. Both inputs and the whole output are read back and checked
-once more before the output is renamed.
+three parts, the zone, and the assignments that can still apply. A resumed run checks all three and the
+zone, and cuts off any output that came after the checkpoint. Both inputs and the whole output are read
+back and checked once more before the output is renamed.
 
 | Exit code | Meaning for `join` and `status` |
 |-|-|
 | 0 | The job is finished, or `status` has answered. |
 | 1 | A line is bad or out of order. Mend it, and run the command again. |
-| 2 | An option is wrong, a file can't be read or written, an input changed during this run, or `status` found no job. |
-| 3 | What was already joined has changed, or the job is damaged or its output is missing. Put it back, or use a new folder. |
+| 2 | An option is wrong, the zone is unknown, a file can't be read or written, an input changed during this run, or `status` found no job. |
+| 3 | What was already joined or the job's zone has changed, or the job is damaged or its output is missing. Put it back, or use a new folder. |
 | 4 | Another run has this job. |
 
 Ten million positions (480 MB in, 1 GB out) took about 8 seconds and under 15 MB of memory. Memory
-grows only with the longest line, and with how many of one collar's assignments overlap.
+grows only with the longest line, and with how many of one collar's assignments overlap. `--zone` adds
+less than a tenth to the time.
 
 ## What's proved, and what's tested
 The proofs are about records. They start at each record that the CSV reader gives, and stop at each
@@ -138,7 +164,12 @@ Proved, for every input:
 - The saved counts are those of these records, and a join that succeeds returns the saved counts.
 - All of that is true of a new job, and if it's true at the checkpoint that a run begins from, it's
   true at each one that the run saves (src/history.stet). So the same positions and assignments give
-  the same records, wherever the job was stopped.
+  the same records, wherever the job was stopped. None of that depends on the zone.
+- Each time in a record is written as text that reads back as the same instant, to the nanosecond, and
+  the zone changes no other cell. The offset is the one that the zone's rules give for that instant,
+  or zero in the two cases above.
+- A run writes all its records in one zone, and saves that zone's name and the checksum of its rules.
+  It only goes on from saved output, or calls a job finished, if that checksum is its own zone's.
 - Once an input is open, each of its rows is taken in turn, and a bad line is never skipped. Each step
   takes the earlier of the two that wait. Within one run, sorted files never become out of order.
 - No record is taken until its collar and its paddock have passed the check for stray spaces.
@@ -152,16 +183,19 @@ Proved, for every input:
 - A job is only found to be unfinished if its `matches.csv.partial` was seen.
 
 Only tested:
-- Reading and writing CSV, with its headers, times and coordinates, and what the commands print. The
-  whole join, from files to output, is compared with two plain joins. Drawn inputs are cut short, to
+- Reading and writing CSV, with its headers and coordinates, reading times, and what the commands print.
+  The whole join, from files to output, is compared with two plain joins. Drawn inputs are cut short, to
   try the warning.
+- That NAME finds the right rules, that they give the right offsets, and that an unknown one changes
+  nothing. Times worked out by hand are tried around clock changes, and so are drawn inputs, stopped
+  after every record. Jobs are also run again in another zone, after faults and kills, and in a race.
 - Which names that check refuses, on drawn names, and that jobs saved before there was one still open.
 - That an input is opened at the right record: its first, or the one that was waiting at the saved
   place. And that the output's saved length has just the records counted. The proofs above need both
   for a job to give the right file. Drawn inputs are stopped and resumed after every record.
 - What the disk holds after a crash. Simulations try kills, power cuts and disk failures at the file
   operations, on fixed and drawn inputs, and on an output that's flushed between checkpoints.
-  test/kill.py kills the real program up to 31 times, and test/large.sh resumes a job that holds
+  test/kill.py kills the real program up to 34 times, and test/large.sh resumes a job that holds
   900,000 assignments.
 - That `status` calls an output missing, or a folder no job, only when that's so. It's asked before each
   file operation of a join, and after a kill or a power cut there, and a job moves on before each of
