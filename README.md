@@ -148,8 +148,8 @@ back and checked once more before the output is renamed.
 | 4 | Another run has this job. |
 
 Ten million positions (480 MB in, 1 GB out) took about 8 seconds and under 15 MB of memory. Memory
-grows only with the longest line, and with how many of one collar's assignments overlap. `--zone` adds
-less than a tenth to the time.
+grows only with the longest line, and with how many of one collar's assignments overlap. With `--zone`,
+such a run took about 6% longer.
 
 ## What's proved, and what's tested
 The proofs are about records. They start at each record that the CSV reader gives, and stop at each
@@ -167,7 +167,7 @@ Proved, for every input:
   the same records, wherever the job was stopped. None of that depends on the zone.
 - Each time in a record is written as text that reads back as the same instant, to the nanosecond, and
   the zone changes no other cell. The offset is the one that the zone's rules give for that instant,
-  or zero in the two cases above.
+  or zero if that isn't whole minutes or the local year would be outside 0 to 9999.
 - A run writes all its records in one zone, and saves that zone's name and the checksum of its rules.
   It only goes on from saved output, or calls a job finished, if that checksum is its own zone's.
 - Once an input is open, each of its rows is taken in turn, and a bad line is never skipped. Each step
