@@ -153,34 +153,38 @@ such a run took about 6% longer.
 
 ## What's proved, and what's tested
 The proofs are about records. They start at each record that the CSV reader gives, and stop at each
-one that's handed to the CSV writer, and at the calls that write, sync and rename files.
+one that's handed to the CSV writer, and at the calls that write, sync and rename files. They don't
+cover another program that changes those files, or moves their folder, during a run. Not every such
+change is noticed (REVIEWS.md), so leave a job's folder and `OUT.preparing` alone until the run ends.
 
 ### Joining
 Proved, for every input:
 - Each position that's taken gets exactly one record, in order. It repeats the position, and has the
   paddock, start and expiry of the most recently started assignment in force, with ties as above, or
-  says `unassigned` if there's none. That's among every assignment taken, even after that position.
+  says `unassigned` if there's none. No assignment that's read later could have changed that answer.
   So no record names one that has expired, hasn't started or is another collar's.
-- The saved counts are those of these records, and a join that succeeds returns the saved counts.
-- All of that is true of a new job, and if it's true at the checkpoint that a run begins from, it's
-  true at each one that the run saves (src/history.stet). So the same positions and assignments give
-  the same records, wherever the job was stopped. None of that depends on the zone.
+- The counts that a join saves and returns are those of these records.
+- Both of those rules hold in a new job, and from each checkpoint to the next (src/history.stet). So the
+  same positions and assignments give the same records, wherever the job was stopped, and in any zone.
 - Each time in a record is written as text that reads back as the same instant, to the nanosecond, and
   the zone changes no other cell. The offset is the one that the zone's rules give for that instant,
   or zero if that isn't whole minutes or the local year would be outside 0 to 9999.
-- A run writes all its records in one zone, and saves that zone's name and the checksum of its rules.
-  It only goes on from saved output, or calls a job finished, if that checksum is its own zone's.
-- Once an input is open, each of its rows is taken in turn, and a bad line is never skipped. Each step
-  takes the earlier of the two that wait. Within one run, sorted files never become out of order.
-- No record is taken until its collar and its paddock have passed the check for stray spaces.
-- Both places, the joiner, the counts and the output's length are saved as one value, which decodes
-  to exactly what was encoded. The places are those after the last records taken, and the length is
-  that of a sync that came after the last record was appended.
-- A run restores all of those from the one checkpoint that it loaded, and cuts the output to its
-  length. It only starts from the beginning if there's no checkpoint.
-- The output gets its final name only after a save with both inputs at their ends, and after the
+- A job keeps its zone. What's proved is that a run writes all its records in one zone, and only
+  accepts a job with saved output if the saved zone has the same checksum as its own. That other rules
+  give another checksum is only tested.
+- Once an input is open, no row is skipped, even a bad one, and the two files are read together in
+  order of collar and time.
+- Sorted files are never refused as out of order. That's proved for a new job, and only tested for a
+  resumed one.
+- No record is joined until its collar and its paddock have passed the check for stray spaces.
+- The place in both inputs, the assignments that can still apply, the counts and the output's length
+  are saved together, and read back exactly. Each place is just after the last record joined, and the
+  output is synced before its length is saved.
+- A run restores all of those from one checkpoint, and cuts the output to the saved length. It only
+  starts from the beginning if there's no checkpoint.
+- The output is only named `matches.csv` after a save with both inputs at their ends, and after the
   checks of all three files have passed.
-- A job is only found to be unfinished if its `matches.csv.partial` was seen.
+- `status` only calls a job unfinished if it saw `matches.csv.partial`.
 
 Only tested:
 - Reading and writing CSV, with its headers and coordinates, reading times, and what the commands print.
@@ -189,7 +193,7 @@ Only tested:
 - That NAME finds the right rules, that they give the right offsets, and that an unknown one changes
   nothing. Times worked out by hand are tried around clock changes, and so are drawn inputs, stopped
   after every record. Jobs are also run again in another zone, after faults and kills, and in a race.
-- Which names that check refuses, on drawn names, and that jobs saved before there was one still open.
+- Which names have a stray space, on drawn names, and that jobs saved before that check still open.
 - That an input is opened at the right record: its first, or the one that was waiting at the saved
   place. And that the output's saved length has just the records counted. The proofs above need both
   for a job to give the right file. Drawn inputs are stopped and resumed after every record.
@@ -197,33 +201,35 @@ Only tested:
   operations, on fixed and drawn inputs, and on an output that's flushed between checkpoints.
   test/kill.py kills the real program up to 34 times, and test/large.sh resumes a job that holds
   900,000 assignments.
-- That `status` calls an output missing, or a folder no job, only when that's so. It's asked before each
-  file operation of a join, and after a kill or a power cut there, and a job moves on before each of
-  its own.
+- That `status` calls an output missing, or a folder no job, only when that's so. It's tried at each
+  file operation of a join, after a kill or a power cut there, and while a job moves on under it.
 - That the lock keeps a second run out, that changed or damaged files are noticed, how often progress
   is saved, and that a join comes to an end. Inputs are changed before each file operation of a run,
   and gain a record between runs.
 
-Checked on every run: sorting, the ranges of values, that the inputs are still the same files, with
-the same sizes and times, before each save, and all three checksums, both on resuming and before the
-rename. The checksums are CRC-64, which catches accidents and not forgery.
+Checked on every run: that the inputs are sorted, and their values are in range. Before each save, that
+they're still the same files, with the same sizes and times. On resuming and before the rename, the
+checksums of both inputs and the output. Those are CRC-64, which catches accidents and not forgery.
 
 ### Preparing
+`prepare` sorts the records in work files, writes them to a draft, and renames the draft to OUT.
+
 Proved, for every input:
 - Each line that's taken in is counted as a record, as one with no fix, or as bad. Until one is bad,
-  each record is handed to the sorter once, and nothing is drafted if any was bad.
-- Of the sorted records that the draft is given, a position is left out exactly when the same one came
-  before it, and no assignment is left out or moved. Each that's kept is handed to the CSV writer once,
-  and the draft counts both kinds exactly.
-- Two records are compared by the collar's bytes, then the instant, and then their numbers.
+  each record is handed to the sorter once, and no draft is written if any was bad.
+- After sorting, a position is left out exactly when the same one came before it, and no assignment is
+  left out or moved. Each record that's kept is handed to the CSV writer once. The counts of those
+  written and those repeated are exact.
+- Records are compared by the collar's bytes, then the instant, and then their number in reading order.
 - OUT is only made by a rename that replaces nothing, after the draft's last record has been synced. A
   run only succeeds after that rename, or after the comparison with an existing OUT has passed.
 - Apart from keeping the work folder, it only writes to files that it has just created. That folder
   isn't cleared until every input has passed the check that it's somewhere else.
 
 Checked on every run, before OUT gets its name: that the sorter gives its records in that order, that
-the records read equal those written, repeated and without a fix, each work file's checksums, and that
-every input is still the same file, with the same size, time and checksum.
+the records read equal those written, repeated and without a fix, the checksums of the sorter's files,
+and that every input is still the same file, with the same size, time and checksum. **The draft isn't
+read back.** If another program cuts or replaces it, OUT can lack records though `prepare` succeeds.
 
 Only tested:
 - That every line is taken in, and which are blank, bad or without a fix. Drawn, damaged lines are
