@@ -82,3 +82,69 @@ Each was tried. Most are deliberate, but could hurt a user.
 - Ten million positions, two million overlapping assignments, two million positions at one instant,
   a line of 150 MB and 200,000 columns. None took over 26 s.
 - Power cuts and failing disks weren't tried.
+
+## 2027-01-06, at 4feab6c
+A second review, of what the first left out. Two small bugs, both with unusual paths. No wrong match,
+wrong time or lost record was found. The code hasn't changed, so the two bugs above are still open.
+
+### Bugs
+Both use `positions.csv` and `assignments.csv` from README.md's "Try it", and were seen 3 times out of 3.
+
+**1. `join` refuses a job folder whose path ends in `/.`.**
+
+```sh
+collars join --positions positions.csv --assignments assignments.csv --job j/.
+```
+
+- Right: `finished: 3 joined, 2 assigned, 1 unassigned`, as with `j`, `j/`, `j/./` or `.`. NOTES.md says
+  that `join` starts a job in any folder, and `status --job j/.` answers.
+- Seen: it makes `j`, and exits with 2 and `collars: (an invalid path, such as one with a name that's
+  empty, . or .., or contains a slash): the path or the operation is invalid`, which names no path. It
+  also fails if `j` already has a job, and with `"$PWD/."` or `./.`, which a script could easily give.
+
+**2. `prepare` reports success and leaves no output, if OUT is a link to its own draft.** Nobody is
+likely to do this by accident.
+
+```sh
+ln -s out.csv.preparing/draft out.csv
+collars prepare positions --into out.csv positions.csv; cat out.csv
+```
+
+- Right: exit code 2, as for another link that leads nowhere. README.md says that 0 means OUT is
+  written, or was already exactly this.
+- Seen: exit code 0 and `prepared: 3 read, 3 written, 0 repeated, 0 without a fix`. Then `cat` finds no
+  such file.
+
+### For the owner to decide
+Each was tried. The first is the likeliest to hurt.
+- **An option that's given twice drops the first, with no warning.** `join --positions sat.csv
+  --positions sun.csv` says `finished` with only Sunday's records. With `--assignments plan.csv
+  --assignments fix.csv`, positions that the plan covers are `unassigned`. Many commands let the last
+  one win, but `prepare` takes several files, so a user may expect that of `join`.
+- **Zero bytes in a download become part of a name.** A logger that loses power can leave those. With
+  50 of them before `C1`, both commands succeed with no warning, and that position is `unassigned`.
+- **Nothing warns when the two files share no collar,** as when a spreadsheet turns `007` into `7` in
+  one of them. The only sign is `0 assigned`.
+- **If standard output can't be written, the exit code is 101,** which README.md doesn't list. With
+  `> /dev/full`, the job is finished all the same.
+- **A path that goes through a link and comes back up can be refused,** with advice to edit
+  package.stet. NOTES.md says so of OUT, but it's also so for `--job latest/..` where `latest` leads to
+  `data`. Likewise, with `--job .`, an input can't be in a linked folder that leads outside.
+- **`prepare` leaves an empty `OUT.preparing` on a disk that has no locks.** Both commands exit with 2 there.
+
+### What was tried
+- Failing disks, on the built program: 12,869 runs of `join`, `status` and `prepare`, each with one
+  injected error, false end of file or kill, on new, stopped and finished work. None gave a wrong file or
+  lost saved progress, and every rerun gave the right file. A false end of file stops the run, though it
+  blames a line or calls a file changed.
+- Power cuts in `join`, by imitation: 132 states made from a trace of a killed run, with unsynced bytes
+  cut or spoiled, and unsynced renames undone. All resumed to the right file. No real power was cut.
+- Systems without hard links, renames that replace nothing, or newer calls, all by injection. Low limits
+  on open files and on file size.
+- Jobs that three earlier builds (12ba922, d02696d and 2a1ae06) left at nine points each. All finished
+  with the right file. The last of those builds refuses a job in a zone, and does it no harm.
+- 5,000 drawn commands whose paths had links, `.`, `..` and `//`, and some 60 odd names for each input,
+  OUT and job. Apart from the above, only an OUT with a name of over 245 bytes was refused.
+- 151 old zone names. Each resumes a job that was begun under its present name.
+- More odd text, such as CR alone, UTF-16 and cuts inside quotes. Long cells, five million bad lines,
+  three million repeats, reversed input, and expiries in the year 9999 with a zone. None took over 12 s.
