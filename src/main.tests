@@ -1,10 +1,12 @@
 // These tests run the real main on a simulated machine.
 import codec
+import file_details
 import server/scenarios {
   CommandResult, check_concurrent, main_host, power_loss, remove_file, read_file, read_file_bytes,
   run_command, start_command, write_file,
 }
 import sim
+import system
 import ./checkpoint { Checkpoint, Counts }
 import ./examples { Herd, Report, Stay, assignments_file, plain_output, positions_file }
 
@@ -647,6 +649,19 @@ pub fn Edit.apply(self, name: Str, contents: Str) {
     })
     :keep_times => main_host().edit_disk(disk => { disk.files[name] = copy contents.bytes })
   }
+}
+
+// Renames a file or a folder, as `mv` does.
+pub fn move(from: Str, to: Str) {
+  main_host().edit_disk(disk => {
+    with Fs = edit disk { expect Fs.rename(:path("./{from}"), :path("./{to}")) is :done }
+  })
+}
+
+pub fn make_link(name: Str, to: Str) {
+  main_host().run_function(() => {
+    file_details.make_symlink(system.any_path(to), system.any_path(name))
+  })
 }
 
 pub fn stopped_by_edit(name: Str) -> CommandResult {

@@ -5,7 +5,7 @@ import server/scenarios {
   write_file,
 }
 import ./examples { Collar, Layout, Minute, at }
-import ./main { Edit, cut_warning, stopped_by_edit, with_program }
+import ./main { Edit, cut_warning, make_link, move, stopped_by_edit, with_program }
 import ./records { Assignment, Position }
 
 const weekend = "prepare positions --into all.csv sat.csv sun.csv"
@@ -482,5 +482,64 @@ test "of three runs at once, each succeeds or is turned away" with scenarios {
 
     expect exit_codes.has(0) and exit_codes.all(code => code == 0 or code == 4)
     expect read_file("all.csv") == both_days and not has_work_folder()
+  })
+}
+
+const draft_name = "all.csv.preparing/draft"
+
+// The run has to give the whole output, or else exit code 2, one line that says why, and no output.
+fn expect_whole_or_stopped(result: CommandResult) {
+  if result.exit_code == 0 {
+    expect result == CommandResult { stdout: weekend_summary }
+    expect read_file("all.csv") == both_days
+  } else {
+    expect result.exit_code == 2 and result.stdout == "" and result.stderr.lines().size == 1
+    expect read_file("all.csv") is none
+  }
+}
+
+// Prepares the weekend, and calls `meddle` once the draft's records have been written.
+fn weekend_once_drafted(meddle: fn()) -> CommandResult {
+  operation = 62  // If the file operations change, the expect below says to change this.
+  (result, _) = sim.pause_at_file_operation(
+    operation,
+    1m,
+    () => run_command(weekend),
+    _ => {
+      expect read_file(draft_name) == both_days
+      meddle()
+    },
+  )
+
+  result
+}
+
+test "a draft that's cut short doesn't become the output" with scenarios {
+  with_weekend(() => {
+    result = weekend_once_drafted(() => write_file(draft_name, position_header))
+    expect result == stopped_by_edit(draft_name)
+    expect read_file("all.csv") is none and not has_work_folder()
+  })
+}
+
+test "nor does the draft of a killed run, whose work folder took the place of this one's"
+    with scenarios {
+  with_weekend(() => {
+    result = weekend_once_drafted(() => {
+      move("all.csv.preparing", "aside")
+      write_file(draft_name, position_header)
+    })
+
+    expect_whole_or_stopped(result)
+    expect read_file(draft_name) == position_header
+  })
+}
+
+test "an output that's only a link to the draft doesn't pass for one that's there" with scenarios {
+  with_weekend(() => {
+    make_link("all.csv", to: draft_name)
+    result = run_command(weekend)
+    expect result.exit_code == 2
+    expect_whole_or_stopped(result)
   })
 }
