@@ -654,7 +654,9 @@ pub fn Edit.apply(self, name: Str, contents: Str) {
 // Renames a file or a folder, as `mv` does.
 pub fn move(from: Str, to: Str) {
   main_host().edit_disk(disk => {
-    with Fs = edit disk { expect Fs.rename(:path("./{from}"), :path("./{to}")) is :done }
+    with Fs = edit disk {
+      expect Fs.rename(:path("./{from}"), :path("./{to}")) is :done
+    }
   })
 }
 

@@ -1,8 +1,8 @@
 // These tests run the real main on a simulated machine.
 import sim
 import server/scenarios {
-  CommandResult, check_concurrent, main_host, power_loss, read_file, run_command, start_command,
-  write_file,
+  CommandResult, check_concurrent, main_host, power_loss, read_file, read_file_bytes, remove_file,
+  run_command, start_command, write_file,
 }
 import ./examples { Collar, Layout, Minute, at }
 import ./main { Edit, cut_warning, make_link, move, stopped_by_edit, with_program }
@@ -541,5 +541,64 @@ test "an output that's only a link to the draft doesn't pass for one that's ther
     result = run_command(weekend)
     expect result.exit_code == 2
     expect_whole_or_stopped(result)
+  })
+}
+
+// What another program may do to a work file.
+type Harm = cut | alter | lengthen | replace | remove
+
+fn Harm.apply(self, name: Str, contents: [u8]) {
+  altered = contents.map(byte => byte ^ 1)
+  match self {
+    :cut => write_file(name, contents[..contents.size / 2])
+    :alter => main_host().edit_disk(disk => { disk.files[name] = altered })  // It keeps its time.
+    :lengthen => write_file(name, concat([contents, "9,2027-04-03T16:00:00Z,0,0\n"]))
+    :replace => {
+      write_file("new", altered)
+      move("new", name)
+    }
+    :remove => remove_file(name)
+  }
+}
+
+test "whatever is done to a work file, and whenever, a run only succeeds with the whole output"
+    with scenarios {
+  (name, harm) = (each(draft_name, "all.csv.preparing/run-0"), each(Harm.all))
+  with_weekend(() => {
+    (result, _) = weekend_while(() => {
+      if read_file_bytes(name) is some(contents) { harm.apply(name, contents) }
+    })
+
+    // A file that takes the draft's place just as it's renamed is only noticed afterward.
+    if harm is :replace and result == stopped_by_edit("all.csv") { return }
+    expect_whole_or_stopped(result)
+  })
+}
+
+test "whenever its work folder is moved, a run leaves alone the one that takes its place"
+    with scenarios {
+  others = [draft_name, "all.csv.preparing/run-0"]
+  last_operation = 130
+  operation = each(1..=last_operation)
+  with_weekend(() => {
+    (result, was_moved) = sim.pause_at_file_operation(
+      operation,
+      1m,
+      () => run_command(weekend),
+      _ => {
+        // Before its first file, the run may not have cleared the folder yet.
+        has_begun = read_file(draft_name) is not none or read_file("all.csv") is not none
+        if not has_begun or not has_work_folder() { return false }
+        move("all.csv.preparing", "aside")
+        for name in others { write_file(name, position_header) }
+        true
+      },
+    )
+
+    if operation == last_operation { expect was_moved is none }  // So none was left out.
+    expect_whole_or_stopped(result)
+    if was_moved == true {
+      expect others.all(name => read_file(name) == position_header)
+    }
   })
 }

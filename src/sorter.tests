@@ -53,3 +53,17 @@ test "whatever the disk does, a sort that succeeds has every record" {
     expect numbers == [6, 5, 4, 3, 2, 1, 0]
   })
 }
+
+// Each record makes a run of its own.
+fn sorter_of(folder: Path, collar: Str) -> Sorter {
+  io.make_folders(folder)
+  var sorter = Sorter(folder, Limits { batch_bytes: 0 })
+  for minute in 0..2 { sorter.add(:position(position(collar, minute))) }
+  sorter
+}
+
+test "a sound run that's put in another's place is refused" {
+  (sorter, _) = (sorter_of("work", "A"), sorter_of("other", "B"))
+  Fs.write_file("work/run-0", Fs.files[each("work/run-1", "other/run-0", "other/run-1")])
+  expect sorter.finish(_ => {}) fails io.Error { path: "work/run-0", reason: :changed, .. }
+}
