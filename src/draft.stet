@@ -5,6 +5,9 @@ import ./records { Assignment, Kind, Position, Row }
 import ./repeats { without_repeats }
 import ./runs { Entry }
 
+// The draft's name in the work folder.
+pub const name = "draft"
+
 const flush_bytes = 256 << 10
 
 pub unique type Draft {
@@ -39,14 +42,14 @@ pub unique type Draft {
   }
   claim every method except [add] { @given == old @given }
 
-pub fn create(path: Path, kind: Kind) -> Draft {
+pub fn create(work: io.Folder, kind: Kind) -> Draft {
   var pending = csv.Writer.for_programs(',', line_ending: :lf)
   match kind {
     :assignment => pending.write_header<Assignment>()
     :position => pending.write_header<Position>()
   }
 
-  Draft { file: io.create_new(path, replacing: none), pending }
+  Draft { file: work.create_new(name, replacing: none), pending }
 }
 
 pub fn Draft.add(edit self, take entry: Entry) {

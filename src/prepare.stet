@@ -2,6 +2,7 @@
 //
 // It's drafted in the work folder, and a rename gives it its name once it's whole and synced. So a
 // run that's stopped leaves nothing to resume, and the next one starts over.
+import file_details
 import io
 import ./download { Line }
 import ./draft { Draft }
@@ -38,16 +39,17 @@ pub fn Prepared.summary(self, kind: Kind) -> Text {
 
 // `allow_rename` is called once the inputs have been read for the last time, if `out` is new.
 pub fn run(kind: Kind, files: [Path], out: Path, work: Path, allow_rename: fn()) -> Prepared {
-  // It never opens a file for writing that was there before.
+  // It never opens a file for writing that was there before, and only reaches its work files
+  // through the folder that it has locked.
   claim never uses files except [
     files.read,
     work_folder.borrow,
-    io.create_new,
+    io.Folder.create_new,
     io.File.add,
     io.File.sync,
     io.File.close,
     Sorter.remove_oldest,
-    io.rename_new,
+    rename_draft,
   ]
 
   // The work folder isn't cleared until every input is known to be somewhere else.
@@ -55,16 +57,14 @@ pub fn run(kind: Kind, files: [Path], out: Path, work: Path, allow_rename: fn())
     folder == work and every path in files { io.is_within(path, work) returned false }
   }
 
-  // `out` is only made by renaming a whole draft, which replaces nothing.
-  claim before io.rename_new(from, to, is_durable) {
-    to == out and is_durable and last write_draft(_, _, _, drafted) returned _ and drafted == from
-  }
+  // `out` is only made by renaming a whole draft.
+  claim before rename_draft(_, to) { to == out and write_draft returned _ }
 
   // It only succeeds if `out` is that draft, or has the same bytes.
   claim if succeeds {
-    last write_draft(_, _, _, drafted) returned prepared
+    last write_draft returned prepared
       and result == prepared
-      and (io.rename_new returned _ or has_same_bytes(out, drafted) returned true)
+      and (rename_draft returned _ or has_same_bytes(out, _) returned true)
   }
 
   for path in files {
@@ -77,16 +77,15 @@ pub fn run(kind: Kind, files: [Path], out: Path, work: Path, allow_rename: fn())
     }
   }
 
-  work_folder.borrow(work, () => {
-    drafted: Path = "{work}/draft"
-    prepared = write_draft(kind, files, work, drafted)
+  work_folder.borrow(work, folder => {
+    prepared = write_draft(kind, files, folder)
     if not io.exists(out) {
       allow_rename()
-      io.rename_new(drafted, out) catch io.Error { reason: :exists, .. } {
-        fail_if_different(out, drafted)
+      rename_draft(folder, out) catch io.Error { reason: :exists, .. } {
+        fail_if_different(out, folder)
       }
     } else {
-      fail_if_different(out, drafted)
+      fail_if_different(out, folder)
     }
 
     prepared
@@ -132,17 +131,17 @@ fn Intake.add(edit self, take line: Line) {
   }
 }
 
-fn Intake.into_draft(take self, kind: Kind, path: Path) -> Draft {
+fn Intake.into_draft(take self, kind: Kind, work: io.Folder) -> Draft {
   proved require @lines.count(line => line is :bad(_)) == 0
 
-  var out = draft.create(path, kind)
+  var out = draft.create(work, kind)
   (take @sorter).finish(entry => out.add(entry))
   out.finish()
   out
 }
 
 // Succeeds only if the draft is whole and synced, and is what the files give as they are now.
-fn write_draft(kind: Kind, files: [Path], work: Path, drafted: Path) -> Prepared {
+fn write_draft(kind: Kind, files: [Path], work: io.Folder) -> Prepared {
   claim if succeeds {
     result.read == result.written + result.repeated + result.without_fix
   }
@@ -154,8 +153,6 @@ fn write_draft(kind: Kind, files: [Path], work: Path, drafted: Path) -> Prepared
       and (after Draft.finish returned _ { fail_if_edited returned _ })
   }
 
-  claim before draft.create(path, _) { path == drafted }
-
   at_start = files.map(path => io.stat(path) else fail io.error(path, :missing))
   var intake = Intake { sorter: Sorter(work, Limits {}) }
   scans = files.map(path => download.read(kind, path, line => intake.add(line)))
@@ -165,7 +162,7 @@ fn write_draft(kind: Kind, files: [Path], work: Path, drafted: Path) -> Prepared
   }
 
   (read, without_fix) = (intake.read, intake.without_fix)
-  out = intake.into_draft(kind, drafted)
+  out = intake.into_draft(kind, work)
   if read != out.written + out.repeated + without_fix {
     panic("the sorter gives back every record")
   }
@@ -192,12 +189,22 @@ fn fail_if_edited(files: [Path], at_start: [io.Stat]) {
   }
 }
 
-fn fail_if_different(out: Path, drafted: Path) {
-  if not has_same_bytes(out, drafted) { fail AlreadyThere { file: out.display() } }
+fn rename_draft(work: io.Folder, out: Path) {
+  // The rename is durable, and replaces nothing.
+  claim never uses files except [files.read, file_details.with_parent, io.Folder.rename_new]
+  claim before file_details.with_parent(path, _) { path == out }
+  claim before io.Folder.rename_new(_, from, _, is_durable, _) { from == draft.name and is_durable }
+  claim if succeeds { io.Folder.rename_new returned _ }
+
+  file_details.with_parent(out, (parent, name) => work.rename_new(draft.name, name, into: parent))
 }
 
-fn has_same_bytes(out: Path, drafted: Path) -> Bool {
-  expected = io.open(drafted)
+fn fail_if_different(out: Path, work: io.Folder) {
+  if not has_same_bytes(out, work) { fail AlreadyThere { file: out.display() } }
+}
+
+fn has_same_bytes(out: Path, work: io.Folder) -> Bool {
+  expected = work.open(draft.name)
   found = io.stat(out) else return false
   if found.kind is not :file or found.size != expected.size() { return false }
 

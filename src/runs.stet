@@ -43,7 +43,9 @@ const header_size = 16
 
 pub unique type RunWriter { file: io.File, block: List<Entry> = [], held_bytes: Int = 0 }
 
-pub fn create(path: Path) -> RunWriter { RunWriter { file: io.create_new(path, replacing: none) } }
+pub fn create(folder: io.Folder, name: Str) -> RunWriter {
+  RunWriter { file: folder.create_new(name, replacing: none) }
+}
 
 pub fn RunWriter.add(edit self, take entry: Entry) {
   @held_bytes += entry.memory_bytes()
@@ -67,7 +69,7 @@ fn RunWriter.write_block(edit self) {
 // `waiting` is the rest of the current block, with the next entry last.
 pub unique type RunReader { file: io.File, at: Int = 0, waiting: List<Entry> = [] }
 
-pub fn open(path: Path) -> RunReader { RunReader { file: io.open(path) } }
+pub fn open(folder: io.Folder, name: Str) -> RunReader { RunReader { file: folder.open(name) } }
 
 // Returns none at the end of the run, and then mustn't be called again.
 pub fn RunReader.next(edit self) -> Entry? {

@@ -4,13 +4,13 @@ import ./examples { assignment, position }
 with Fs, Disk, FileInfo, FileControl = FakeDisk.new()
 
 fn write_run(entries: [Entry]) {
-  var run = create("run")
+  var run = create(io.Folder.open_to_edit("."), "run")
   for entry in entries { run.add(entry) }
   run.finish()
 }
 
 fn read_run() -> List<Entry> {
-  var run = open("run"), entries = List<Entry>()
+  var run = open(io.Folder.open_to_read("."), "run"), entries = List<Entry>()
   while run.next() is some(entry) { entries.push(entry) }
   entries
 }

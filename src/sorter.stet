@@ -11,7 +11,7 @@ pub data Limits {
 } where open_runs >= 2
 
 pub unique type Sorter {
-  folder: Path,
+  folder: read io.Folder,
   limits: Limits,
   pub readonly count: Size = 0,
   batch: List<Entry> = [],
@@ -23,7 +23,7 @@ pub unique type Sorter {
 }
 
 // Its runs go in `folder`, which has to be empty.
-pub fn Sorter.new(folder: Path, limits: Limits) -> Sorter { Sorter { folder, limits } }
+pub fn Sorter.new(folder: io.Folder, limits: Limits) -> Sorter { Sorter { folder, limits } }
 
 pub fn Sorter.add(edit self, take row: Row) {
   entry = Entry { row, number: @count }
@@ -39,7 +39,7 @@ pub fn Sorter.finish<E>(take self, handle: fn(take Entry) fails E | io.Error) {
   while @next_run - @first_run > @limits.open_runs {
     // It merges no more runs than it has to, so most records are only written once.
     excess = @next_run - @first_run - @limits.open_runs
-    var run = runs.create(@run_path(@next_run))
+    var run = runs.create(@folder, run_name(@next_run))
     @merge_oldest(min(excess + 1, @limits.open_runs), entry => run.add(entry))
     run.finish()
     @next_run += 1
@@ -48,12 +48,12 @@ pub fn Sorter.finish<E>(take self, handle: fn(take Entry) fails E | io.Error) {
   @merge_oldest(@next_run - @first_run, handle)
 }
 
-fn Sorter.run_path(self, number: Size) -> Path { "{@folder}/run-{number}" }
+fn run_name(number: Size) -> Text { "run-{number}" }
 
 fn Sorter.write_batch(edit self) {
   var batch = replace(edit @batch, [])
   batch.sort_with(Entry.is_before)
-  var run = runs.create(@run_path(@next_run))
+  var run = runs.create(@folder, run_name(@next_run))
   for entry in take batch { run.add(entry) }
   run.finish()
   @next_run += 1
@@ -69,7 +69,7 @@ fn Head.is_before(self, other: Head) -> Bool { @entry.is_before(other.entry) }
 fn Sorter.merge_oldest<E>(edit self, count: Int, handle: fn(take Entry) fails E | io.Error) {
   var sources = List<RunReader>(), heads = Heap<Head>()
   for source in 0..count {
-    sources.push(runs.open(@run_path(@first_run + source)))
+    sources.push(runs.open(@folder, run_name(@first_run + source)))
     if sources[source].next() is some(entry) { heads.push(Head { entry, source }, Head.is_before) }
   }
 
@@ -84,6 +84,6 @@ fn Sorter.merge_oldest<E>(edit self, count: Int, handle: fn(take Entry) fails E 
 }
 
 fn Sorter.remove_oldest(edit self) {
-  io.remove(@run_path(@first_run), durable: false)
+  @folder.remove(run_name(@first_run), durable: false)
   @first_run += 1
 }

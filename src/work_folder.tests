@@ -7,7 +7,7 @@ data GaveUp {}
 test "the folder is empty at first and gone at last, however the work ends" {
   if each(true, false) { Fs.write_file("work/left/over", "from a kill") }
   gives_up = each(true, false)
-  answer = borrow("work", () => {
+  answer = borrow("work", _ => {
     expect io.list_names("work").is_empty()
     io.save("work/run-0", "records")
     if gives_up { fail GaveUp {} }
@@ -20,9 +20,9 @@ test "the folder is empty at first and gone at last, however the work ends" {
 }
 
 test "a second run is turned away, and removes nothing" {
-  borrow("work", () => {
+  borrow("work", _ => {
     io.save("work/run-0", "records")
-    expect borrow("work", () => 0) fails InUse {}
+    expect borrow("work", _ => 0) fails InUse {}
     expect io.read_text("work/run-0") == "records"
   })
 }
@@ -35,11 +35,11 @@ test "a file or a link by that name is left alone" {
     file_details.make_symlink("photos", "work")
   }
 
-  expect borrow("work", () => 0) fails io.Error { reason: :not_folder, .. }
+  expect borrow("work", _ => 0) fails io.Error { reason: :not_folder, .. }
   expect io.exists("work") and io.exists("photos/calf")
 }
 
 test "the folders above it aren't made" {
-  expect borrow("typo/work", () => 0) fails io.Error { reason: :missing, .. }
+  expect borrow("typo/work", _ => 0) fails io.Error { reason: :missing, .. }
   expect not io.exists("typo")
 }

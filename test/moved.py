@@ -1,0 +1,67 @@
+#!/usr/bin/env python3
+"""Cuts the files of the built program, and moves its folders, while it's paused partway through."""
+import contextlib
+import os
+import signal
+import subprocess
+import time
+
+PROGRAM = os.environ["PROGRAM"]
+COUNT = 1_000_000
+HEADER = "collar,time,latitude,longitude\n"
+records = [f"C{COUNT + n},2027-01-02T09:00:00Z,1,1" for n in range(COUNT)]
+positions = HEADER + "".join(f"{record}\n" for record in records)
+
+
+def read(name):
+    with open(name, newline="") as file:
+        return file.read()
+
+
+def write(name, text):
+    with open(name, "w") as file:
+        file.write(text)
+
+
+def size(name):
+    try:
+        return os.path.getsize(name)
+    except FileNotFoundError:
+        return 0
+
+
+@contextlib.contextmanager
+def paused(arguments, once_written):
+    """Starts a run, and pauses it as soon as a file has something in it."""
+    process = subprocess.Popen([PROGRAM, *arguments], stdout=subprocess.PIPE, stderr=subprocess.PIPE, text=True)
+    try:
+        while size(once_written) == 0:
+            assert process.poll() is None, "it ended before it could be paused"
+            time.sleep(0.001)
+        process.send_signal(signal.SIGSTOP)
+        yield process
+    finally:
+        process.kill()
+        process.wait()
+
+
+def finish(process):
+    process.send_signal(signal.SIGCONT)
+    stdout, stderr = process.communicate()
+    return process.returncode, stdout, stderr
+
+
+write("p.csv", positions)
+prepare, draft = ["prepare", "positions", "--into", "out.csv", "p.csv"], "out.csv.preparing/draft"
+prepared = f"prepared: {COUNT} read, {COUNT} written, 0 repeated, 0 without a fix\n"
+
+# The second run is killed while it drafts, in a work folder that has taken the name of the first's.
+with paused(prepare, draft) as first:
+    os.rename("out.csv.preparing", "aside")
+    with paused(prepare, draft):
+        pass
+    left_by_second = sorted(os.listdir("out.csv.preparing")), read(draft)
+    result = finish(first)
+    assert result == (0, prepared, ""), result
+assert read("out.csv") == positions
+assert (sorted(os.listdir("out.csv.preparing")), read(draft)) == left_by_second
