@@ -26,6 +26,7 @@
     changed.
 12. Every time in `matches.csv` names the same instant as in the input, whatever the zone.
 13. The zone never changes which paddock a position gets, or the order of the records.
+14. When `prepare` succeeds, OUT is there and holds exactly the records that it counted as written.
 
 ## Other rules
 - Columns are found by name, in any order, and one that's used can't be there twice. Other columns are
@@ -109,3 +110,8 @@
   `OUT.preparing` until it's run with the folder's own name.
 - The folder `OUT.preparing` belongs to `prepare`, which removes all that's in it. If an input is in
   there, or that name is a file or a link, the run exits with 2 and removes nothing.
+- A work file that another program changes, replaces or removes before the run is done with it gives
+  exit code 2, and no new OUT. If the work folder is moved, the run goes on in it, and then leaves both
+  it and whatever has taken its name.
+- OUT is read back last of all. If it's changed or moved before that, or is a link into the work
+  folder, the run exits with 2. If it's still the file that this run renamed, it's removed.

@@ -1,6 +1,7 @@
 // Writes the sorted records as a file that `join` accepts, and leaves out repeated positions.
 import csv
 import io
+import ./prefix { Prefix }
 import ./records { Assignment, Kind, Position, Row }
 import ./repeats { without_repeats }
 import ./runs { Entry }
@@ -13,6 +14,7 @@ const flush_bytes = 256 << 10
 pub unique type Draft {
   file: io.File,
   pending: csv.Writer,
+  pub readonly flushed: Prefix = Prefix {},
   previous: Entry? = none,
 
   // The coordinates of each position so far at the collar and instant of `previous`.
@@ -93,13 +95,18 @@ fn write_row(edit writer: csv.Writer, row: Row) {
 }
 
 fn Draft.flush(edit self) {
-  // All the waiting text is added to the file, once.
+  // All the waiting text is added to the file, once, and is counted.
   claim before io.File.add(_, text) { text == (old self).pending.pending_text() }
   claim if succeeds {
-    io.File.add.calls.size == 1 and io.File.add returned _ and @pending.pending_text() == ""
+    io.File.add.calls.size == 1
+      and io.File.add returned _
+      and @flushed.extends(old @flushed, (old self).pending.pending_text())
+      and @pending.pending_text() == ""
   }
 
-  @file.add(@pending.take_text())
+  text = @pending.take_text()
+  @file.add(text)
+  @flushed.extend(text)
 }
 
 // Makes the whole file durable.

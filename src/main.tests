@@ -643,10 +643,10 @@ pub type Edit =
 pub fn Edit.apply(self, name: Str, contents: Str) {
   match self {
     :rewrite => write_file(name, contents)
-    :replace => main_host().edit_disk(disk => {
-      disk.write_file("new", contents)
-      with Fs = edit disk { expect Fs.rename(:path("new"), :path("./{name}")) is :done }
-    })
+    :replace => {
+      write_file("new", contents)
+      move("new", name)
+    }
     :keep_times => main_host().edit_disk(disk => { disk.files[name] = copy contents.bytes })
   }
 }
@@ -655,7 +655,7 @@ pub fn Edit.apply(self, name: Str, contents: Str) {
 pub fn move(from: Str, to: Str) {
   main_host().edit_disk(disk => {
     with Fs = edit disk {
-      expect Fs.rename(:path("./{from}"), :path("./{to}")) is :done
+      expect Fs.rename(:path(system.any_path(from)), :path(system.any_path(to))) is :done
     }
   })
 }

@@ -20,9 +20,25 @@ pub fn Prefix.extend(edit self, more: [u8]) {
 // Reads the file back. One that's missing has no prefix.
 pub fn Prefix.is_start_of(self, path: Path) -> Bool {
   file = io.open(path) catch io.Error { reason: :missing, .. } { return false }
+  @begins(file)
+}
+
+// Reads the file back.
+pub fn Prefix.begins(self, file: io.File) -> Bool {
   var found = Prefix {}
-  file.read_with(max_bytes: @size, chunk => found.extend(chunk))
+  file.read_with(max_bytes: @size, chunk => found.extend(chunk)) catch e {
+    if file.size() >= @size { fail e }  // Otherwise it was cut while it was read.
+  }
+
   found == self
+}
+
+pub fn Prefix.fills(self, file: io.File) -> Bool {
+  claim if succeeds and result {
+    Prefix.begins(self, _) returned true and any io.File.size returned size { size == @size }
+  }
+
+  file.size() == @size and @begins(file)
 }
 
 pub fn Prefix.is_all_of(self, path: Path) -> Bool {

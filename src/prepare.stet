@@ -7,6 +7,7 @@ import io
 import ./download { Line }
 import ./draft { Draft }
 import ./input { BadLine }
+import ./prefix { Prefix }
 import ./records { Kind }
 import ./sorter { Limits, Sorter }
 import ./work_folder
@@ -50,6 +51,7 @@ pub fn run(kind: Kind, files: [Path], out: Path, work: Path, allow_rename: fn())
     io.File.close,
     Sorter.remove_oldest,
     rename_draft,
+    withdraw,
   ]
 
   // The work folder isn't cleared until every input is known to be somewhere else.
@@ -57,14 +59,23 @@ pub fn run(kind: Kind, files: [Path], out: Path, work: Path, allow_rename: fn())
     folder == work and every path in files { io.is_within(path, work) returned false }
   }
 
-  // `out` is only made by renaming a whole draft.
-  claim before rename_draft(_, to) { to == out and write_draft returned _ }
+  // `out` is only made by renaming a whole draft, which has been read back since it was finished.
+  claim before rename_draft(_, to) {
+    to == out
+      and last write_draft returned (_, whole)
+      and after write_draft returned _ { read_back(_, whole) returned _ }
+  }
 
-  // It only succeeds if `out` is that draft, or has the same bytes.
+  // An `out` that was already there is never removed.
+  claim before withdraw(_, path) { path == out and rename_draft returned true }
+
+  // It only succeeds if `out` is that draft, or has the same bytes. And once the work folder has
+  // gone, `out` is read back and has exactly what was written.
   claim if succeeds {
-    last write_draft returned prepared
+    last write_draft returned (prepared, whole)
       and result == prepared
-      and (rename_draft returned _ or has_same_bytes(out, _) returned true)
+      and (rename_draft returned true or has_same_bytes(out, _) returned true)
+      and (after work_folder.remove returned _ { Prefix.is_all_of(whole, out) returned true })
   }
 
   for path in files {
@@ -77,19 +88,28 @@ pub fn run(kind: Kind, files: [Path], out: Path, work: Path, allow_rename: fn())
     }
   }
 
-  work_folder.borrow(work, folder => {
-    prepared = write_draft(kind, files, folder)
-    if not io.exists(out) {
-      allow_rename()
-      rename_draft(folder, out) catch io.Error { reason: :exists, .. } {
-        fail_if_different(out, folder)
-      }
-    } else {
-      fail_if_different(out, folder)
+  var renamed: io.File? = none
+  (prepared, whole) = work_folder.borrow(work, folder => {
+    (counted, flushed) = write_draft(kind, files, folder)
+    drafted = read_back(folder, flushed)
+    is_new = not io.exists(out)
+    if is_new { allow_rename() }
+    if is_new and rename_draft(folder, out) {
+      renamed = drafted
+    } else if not has_same_bytes(out, drafted) {
+      fail AlreadyThere { file: out.display() }
     }
 
-    prepared
+    (counted, flushed)
   })
+
+  // The draft may have changed just as it was renamed, or `out` may be a link into the work folder.
+  if not whole.is_all_of(out) {
+    if renamed is some(file) { withdraw(file, out) }
+    fail io.error(out, :changed)
+  }
+
+  prepared
 }
 
 // What has become of the lines so far.
@@ -140,10 +160,11 @@ fn Intake.into_draft(take self, kind: Kind, work: io.Folder) -> Draft {
   out
 }
 
-// Succeeds only if the draft is whole and synced, and is what the files give as they are now.
-fn write_draft(kind: Kind, files: [Path], work: io.Folder) -> Prepared {
+// Succeeds only if the draft was written whole and synced, and is what the files give as they are
+// now. The Prefix is all that was written to it.
+fn write_draft(kind: Kind, files: [Path], work: io.Folder) -> (Prepared, Prefix) {
   claim if succeeds {
-    result.read == result.written + result.repeated + result.without_fix
+    result.0.read == result.0.written + result.0.repeated + result.0.without_fix
   }
 
   // The draft is synced after its last record, and then every input is read back.
@@ -174,13 +195,15 @@ fn write_draft(kind: Kind, files: [Path], work: io.Folder) -> Prepared {
   }
 
   fail_if_edited(files, at_start)
-  Prepared {
+  prepared = Prepared {
     read,
     written: out.written,
     repeated: out.repeated,
     without_fix,
     unended_inputs: scans.filter_map(scan => scan?.name_if_unended),
   }
+
+  (prepared, out.flushed)
 }
 
 fn fail_if_edited(files: [Path], at_start: [io.Stat]) {
@@ -189,22 +212,40 @@ fn fail_if_edited(files: [Path], at_start: [io.Stat]) {
   }
 }
 
-fn rename_draft(work: io.Folder, out: Path) {
+// Opens the draft, and fails unless it's exactly `whole`. The lock doesn't stop another program
+// from cutting or replacing it.
+fn read_back(work: io.Folder, whole: Prefix) -> io.File {
+  claim if succeeds { Prefix.fills(whole, _) returned true }
+  claim before io.Folder.open(_, name) { name == draft.name }
+
+  file = work.open(draft.name)
+  opened = file.stat()
+  if not whole.fills(file) or work.stat(draft.name) != opened { fail file.error(:changed) }
+  file
+}
+
+// Returns false if `out` is already there.
+fn rename_draft(work: io.Folder, out: Path) -> Bool {
   // The rename is durable, and replaces nothing.
   claim never uses files except [files.read, file_details.with_parent, io.Folder.rename_new]
   claim before file_details.with_parent(path, _) { path == out }
   claim before io.Folder.rename_new(_, from, _, is_durable, _) { from == draft.name and is_durable }
-  claim if succeeds { io.Folder.rename_new returned _ }
+  claim if succeeds and result { io.Folder.rename_new returned _ }
 
-  file_details.with_parent(out, (parent, name) => work.rename_new(draft.name, name, into: parent))
+  file_details.with_parent(out, (parent, name) => {
+    work.rename_new(draft.name, name, into: parent)
+    true
+  }) catch io.Error { reason: :exists, .. } {
+    false
+  }
 }
 
-fn fail_if_different(out: Path, work: io.Folder) {
-  if not has_same_bytes(out, work) { fail AlreadyThere { file: out.display() } }
+// Removes `out`, unless another file has taken the place of the one that this run renamed.
+fn withdraw(renamed: io.File, out: Path) {
+  if io.stat_no_follow(out) is some(named) and named.is_same_file(renamed.stat()) { io.remove(out) }
 }
 
-fn has_same_bytes(out: Path, work: io.Folder) -> Bool {
-  expected = work.open(draft.name)
+fn has_same_bytes(out: Path, expected: io.File) -> Bool {
   found = io.stat(out) else return false
   if found.kind is not :file or found.size != expected.size() { return false }
 

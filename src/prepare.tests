@@ -514,9 +514,10 @@ fn weekend_once_drafted(meddle: fn()) -> CommandResult {
   result
 }
 
-test "a draft that's cut short doesn't become the output" with scenarios {
+test "a draft that's cut short or replaced doesn't become the output" with scenarios {
+  how = each(Edit.rewrite, Edit.replace)
   with_weekend(() => {
-    result = weekend_once_drafted(() => write_file(draft_name, position_header))
+    result = weekend_once_drafted(() => how.apply(draft_name, position_header))
     expect result == stopped_by_edit(draft_name)
     expect read_file("all.csv") is none and not has_work_folder()
   })

@@ -55,6 +55,12 @@ write("p.csv", positions)
 prepare, draft = ["prepare", "positions", "--into", "out.csv", "p.csv"], "out.csv.preparing/draft"
 prepared = f"prepared: {COUNT} read, {COUNT} written, 0 repeated, 0 without a fix\n"
 
+with paused(prepare, draft) as process:
+    os.truncate(draft, len(HEADER))
+    result = finish(process)
+    assert result == (2, "", f"collars: {draft}: it has changed since it was read\n"), result
+assert os.listdir() == ["p.csv"]
+
 # The second run is killed while it drafts, in a work folder that has taken the name of the first's.
 with paused(prepare, draft) as first:
     os.rename("out.csv.preparing", "aside")
