@@ -1,7 +1,8 @@
 // A run is a work file of sorted records. It's never read after a crash, so it isn't synced.
 //
-// It's a series of blocks, of which only the last is empty. Each is its size, its CRC-64, and then
-// its entries.
+// It's a series of blocks, of which only the last is empty. Each is its size, a CRC-64, and then
+// its entries. That checksum covers the run's name and all its entries so far, and the reader is
+// told the last one, so no other run can pass for this one.
 import bytes { Bytes }
 import crc
 import io
@@ -41,10 +42,15 @@ pub fn Entry.memory_bytes(self) -> Int {
 const block_bytes = 256 << 10
 const header_size = 16
 
-pub unique type RunWriter { file: io.File, block: List<Entry> = [], held_bytes: Int = 0 }
+pub unique type RunWriter {
+  file: io.File,
+  checksum: u64,
+  block: List<Entry> = [],
+  held_bytes: Int = 0,
+}
 
 pub fn create(folder: io.Folder, name: Str) -> RunWriter {
-  RunWriter { file: folder.create_new(name, replacing: none) }
+  RunWriter { file: folder.create_new(name, replacing: none), checksum: crc.crc64(0, name) }
 }
 
 pub fn RunWriter.add(edit self, take entry: Entry) {
@@ -53,28 +59,40 @@ pub fn RunWriter.add(edit self, take entry: Entry) {
   if @held_bytes >= block_bytes { @write_block() }
 }
 
-pub fn RunWriter.finish(take self) {
+// Returns the last checksum.
+pub fn RunWriter.finish(take self) -> u64 {
   if not @block.is_empty() { @write_block() }
   @write_block()
   (take @file).close()
+  @checksum
 }
 
 fn RunWriter.write_block(edit self) {
   body = bytes.encode(@block)
-  @file.add(concat([u64(body.size).le_bytes(), crc.crc64(0, body).le_bytes(), body]))
+  @checksum = crc.crc64(@checksum, body)
+  @file.add(concat([u64(body.size).le_bytes(), @checksum.le_bytes(), body]))
   @block.clear()
   @held_bytes = 0
 }
 
 // `waiting` is the rest of the current block, with the next entry last.
-pub unique type RunReader { file: io.File, at: Int = 0, waiting: List<Entry> = [] }
+pub unique type RunReader {
+  file: io.File,
+  checksum: u64,
+  last_checksum: u64,
+  at: Int = 0,
+  waiting: List<Entry> = [],
+}
 
-pub fn open(folder: io.Folder, name: Str) -> RunReader { RunReader { file: folder.open(name) } }
+pub fn open(folder: io.Folder, name: Str, last_checksum: u64) -> RunReader {
+  RunReader { file: folder.open(name), checksum: crc.crc64(0, name), last_checksum }
+}
 
 // Returns none at the end of the run, and then mustn't be called again.
 pub fn RunReader.next(edit self) -> Entry? {
   if @waiting.is_empty() {
     @waiting = @read_block() else fail @file.error(:changed)
+    if @waiting.is_empty() and @checksum != @last_checksum { fail @file.error(:changed) }
     @waiting.reverse()
   }
 
@@ -87,7 +105,8 @@ fn RunReader.read_block(edit self) -> List<Entry>? {
   size = try Size.of(try header.le64(0))
   if size > @file.size() { return none }
   body = try @file.read_exact(@at + header_size, size)
-  if header.le64(8) != crc.crc64(0, body) { return none }
+  @checksum = crc.crc64(@checksum, body)
+  if header.le64(8) != @checksum { return none }
   @at += header_size + size
   bytes.try_decode<List<Entry>>(body)
 }

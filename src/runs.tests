@@ -3,14 +3,14 @@ import ./examples { assignment, position }
 
 with Fs, Disk, FileInfo, FileControl = FakeDisk.new()
 
-fn write_run(entries: [Entry]) {
+fn write_run(entries: [Entry]) -> u64 {
   var run = create(io.Folder.open_to_edit("."), "run")
   for entry in entries { run.add(entry) }
   run.finish()
 }
 
-fn read_run() -> List<Entry> {
-  var run = open(io.Folder.open_to_read("."), "run"), entries = List<Entry>()
+fn read_run(checksum: u64) -> List<Entry> {
+  var run = open(io.Folder.open_to_read("."), "run", checksum), entries = List<Entry>()
   while run.next() is some(entry) { entries.push(entry) }
   entries
 }
@@ -22,19 +22,19 @@ test "a run reads back, wherever its blocks end" {
     number,
   })
 
-  write_run(entries)
-  expect read_run() == entries
+  checksum = write_run(entries)
+  expect read_run(checksum) == entries
 }
 
 test "a run that's cut short or damaged anywhere is refused" {
-  write_run([Entry { row: :position(position("A", 1)), number: 0 }])
+  checksum = write_run([Entry { row: :position(position("A", 1)), number: 0 }])
   whole = io.read("run")
   for at in 0..whole.size {
     var damaged = copy whole
     damaged[at] ^= 1
     for contents in [damaged, copy whole[..at]] {
       io.save("run", contents)
-      expect read_run() fails io.Error { reason: :changed, .. }
+      expect read_run(checksum) fails io.Error { reason: :changed, .. }
     }
   }
 }

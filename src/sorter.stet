@@ -17,9 +17,9 @@ pub unique type Sorter {
   batch: List<Entry> = [],
   held_bytes: Int = 0,
 
-  // The runs that are on the disk are numbered `first_run..next_run`.
+  // The last checksum of each run, by its number. Those before `first_run` have been removed.
+  checksums: List<u64> = [],
   first_run: Size = 0,
-  next_run: Size = 0,
 }
 
 // Its runs go in `folder`, which has to be empty.
@@ -36,27 +36,27 @@ pub fn Sorter.add(edit self, take row: Row) {
 // Passes on every entry, in order.
 pub fn Sorter.finish<E>(take self, handle: fn(take Entry) fails E | io.Error) {
   @write_batch()
-  while @next_run - @first_run > @limits.open_runs {
+  while @runs_on_disk() > @limits.open_runs {
     // It merges no more runs than it has to, so most records are only written once.
-    excess = @next_run - @first_run - @limits.open_runs
-    var run = runs.create(@folder, run_name(@next_run))
+    excess = @runs_on_disk() - @limits.open_runs
+    var run = runs.create(@folder, run_name(@checksums.size))
     @merge_oldest(min(excess + 1, @limits.open_runs), entry => run.add(entry))
-    run.finish()
-    @next_run += 1
+    @checksums.push(run.finish())
   }
 
-  @merge_oldest(@next_run - @first_run, handle)
+  @merge_oldest(@runs_on_disk(), handle)
 }
+
+fn Sorter.runs_on_disk(self) -> Int { @checksums.size - @first_run }
 
 fn run_name(number: Size) -> Text { "run-{number}" }
 
 fn Sorter.write_batch(edit self) {
   var batch = replace(edit @batch, [])
   batch.sort_with(Entry.is_before)
-  var run = runs.create(@folder, run_name(@next_run))
+  var run = runs.create(@folder, run_name(@checksums.size))
   for entry in take batch { run.add(entry) }
-  run.finish()
-  @next_run += 1
+  @checksums.push(run.finish())
   @held_bytes = 0
 }
 
@@ -69,7 +69,8 @@ fn Head.is_before(self, other: Head) -> Bool { @entry.is_before(other.entry) }
 fn Sorter.merge_oldest<E>(edit self, count: Int, handle: fn(take Entry) fails E | io.Error) {
   var sources = List<RunReader>(), heads = Heap<Head>()
   for source in 0..count {
-    sources.push(runs.open(@folder, run_name(@first_run + source)))
+    number = @first_run + source
+    sources.push(runs.open(@folder, run_name(number), @checksums[number]))
     if sources[source].next() is some(entry) { heads.push(Head { entry, source }, Head.is_before) }
   }
 
