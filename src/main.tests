@@ -1073,3 +1073,42 @@ test "two joins at once in different zones act as if one ran after the other" wi
     check_concurrent("{join_in_auckland} --save-every 4", join, busy: ["already running"])
   })
 }
+
+// Every file and folder on the disk.
+fn whole_disk() -> (Map<Text, List<u8>>, Map<Text, Bool>) {
+  main_host().edit_disk(disk => (copy disk.files, copy disk.folders))
+}
+
+fn expect_given_twice(option: Str, command: Str) {
+  before = whole_disk()
+  expect run_command(command)
+    == CommandResult { exit_code: 2, stderr: "collars: {option} is given twice\n" }
+  expect whole_disk() == before
+}
+
+test "a second file of assignments doesn't take the place of the first" with scenarios {
+  with_tool(() => {
+    write_file("fix.csv", month_in_north.replace("C1", "C3"))
+    expect_given_twice(
+      "--assignments",
+      "join --positions p.csv --assignments a.csv --assignments fix.csv --job job",
+    )
+  })
+}
+
+test "no option of any command can be given twice, however it's written" with scenarios {
+  (command, options) = each(
+    ("join", "--positions p.csv,--assignments a.csv,--job job,--save-every 2,--zone NZ"),
+    ("status", "--job job"),
+    ("prepare positions p.csv", "--into out.csv"),
+    ("prepare assignments a.csv", "--into out.csv"),
+  )
+  given = options.split(',').list()
+  (option, some(value)) = given[each(0..given.size)].cut(' ') else panic("it has a value")
+  first = options.replace(" ", each(" ", "=")).replace(",", " ")
+  with_tool(() => {
+    // So an option that's added later has to be added here.
+    expect run_command("{command} --help").stdout.count("\n  --") == given.size
+    expect_given_twice(option, "{command} {first} {option}{each(" ", "=")}{value}{each("", "0")}")
+  })
+}

@@ -82,6 +82,11 @@ test "downloads that overlap are prepared, again and again, and then joined" wit
   })
 }
 
+test "a file that's named twice is read twice" with scenarios {
+  summary = "prepared: 12 read, 5 written, 4 repeated, 3 without a fix\n"
+  with_weekend(() => expect_prepares("{weekend} sat.csv", summary, both_days))
+}
+
 test "positions that tie keep their order, and repeats go by the instant" with scenarios {
   with_program(() => {
     write_file(
