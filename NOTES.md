@@ -27,8 +27,10 @@
 12. Every time in `matches.csv` names the same instant as in the input, whatever the zone.
 13. The zone never changes which paddock a position gets, or the order of the records.
 14. When `prepare` succeeds, OUT is there and holds exactly the records that it counted as written.
+15. No command ignores an option that it was given.
 
 ## Other rules
+- An option that's given twice exits with 2 before any file is looked at, even if the values agree.
 - Columns are found by name, in any order, and one that's used can't be there twice. Other columns are
   ignored, and aren't copied to the output, but their cells have to be valid CSV and UTF-8 too.
 - Blank lines, CR LF, a byte-order mark and a last line with no ending are accepted. A line break

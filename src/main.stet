@@ -138,7 +138,10 @@ fn report(exit_code: u8, message: Str) -> u8 {
 fn cannot_resume(reason: Str) -> u8 { report(3, "{reason}. To start over, use a new job folder") }
 
 fn main() -> u8 {
-  options = cli.read<Options>("collars") catch e { return cli.report(e) }
+  options = cli.read<Options>("collars", reject_repeats: true) catch e {
+    return if e.reason is :repeated { report(2, "{e.name} is given twice") } else { cli.report(e) }
+  }
+
   run(options.command) catch e {
     return match e {
       BadLine(bad) => report(1, bad.text())
