@@ -148,6 +148,45 @@ test "so does a tab inside quotes, or a no-break space that no position meets" w
   })
 }
 
+const hidden = "can't contain a hidden character"
+
+test "a hidden character in a name stops both commands" with scenarios {
+  south = "C2,2027-01-01T00:00:00Z,2027-02-01T00:00:00Z,\"Sou\u{200b}th\"\n"
+  (kind, name, contents, place) = each(
+    ("positions", "p.csv", two_positions.replace("C1", "\u{0}".repeat(8) + "C1"), "line 2: collar"),
+    (
+      "assignments",
+      "a.csv",
+      "\u{feff}" + month_in_north.replace("C1", "\u{feff}C1"),
+      "line 2: collar",
+    ),
+    ("assignments", "a.csv", month_in_north + south, "line 3: paddock"),
+  )
+  with_tool(() => {
+    write_file(name, contents)
+    expect_stops(join, 1, "{name}, {place}: {hidden}")
+    prepared = run_command("prepare {kind} --into out.csv {name}")
+    expect prepared.exit_code == 1 and read_file("out.csv") is none
+    expect prepared.stderr.starts_with("collars: {name}, {place}: {hidden}\n")
+  })
+}
+
+test "a tab inside a name stays, and other columns may have hidden characters" with scenarios {
+  month = "2027-01-01T00:00:00Z,2027-02-01T00:00:00Z"
+  with_tool(() => {
+    write_file("p.csv", two_positions)
+    write_file(
+      "a.csv",
+      "\u{feff}collar,start,expiry,paddock,note\n"
+        + "C1,{month},Ōtaki\tflat,a\u{200b}b\u{1}\n"
+        + "C2,{month},South,\u{feff}\n",
+    )
+    expect run_command("prepare assignments --into out.csv a.csv").exit_code == 0
+    expect run_command(join) == CommandResult { stdout: both_assigned }
+    expect (read_file("job/matches.csv") else "").count(",assigned,Ōtaki\tflat,") == 2
+  })
+}
+
 test "spaces inside a name stay, and other columns aren't judged" with scenarios {
   with_tool(() => {
     write_file(
@@ -456,6 +495,44 @@ test "an old job keeps the stray spaces that it has taken, and takes no more" wi
 test "an old job that finished with stray spaces is still finished" with scenarios {
   with_tool(() => {
     write_old_job(old_finished, "job/matches.csv", old_matches)
+    expect run_command(each(join, status)) == CommandResult { stdout: both_assigned }
+  })
+}
+
+// A later release saved these two for the same files, with a zero-width space for each stray one.
+const hidden_unfinished =
+  "86ad36a3d6d7df7ae256e88fff8287abfcfa1f9e7443e1411a55ce18928287abfcfa1f4dd7e2c5716f649518"
+    + "3e82df3087ab4355544300825d4ece4f01008287abfcfa1f45c7dbbec7cf591d188782b48f0fa083782f503b"
+    + "d8c6424331c04733621b80ec366b00a1046f15782ff4617bf1484e6f727468e2808b424331621b80ec366b00"
+    + "621b00cb5f6b00e4c6de14498f1d02"
+
+const hidden_finished =
+  "86ad36a3d6d7df7ae256e88fff8287abfcfa1f71a3ac6270d5a96618ea8287abfcfa1f1e6e5a4677509cbd18"
+    + "5a82df3087ab4355544300825d4ece4f02008287abfcfa1f145d319459dbd65318bc82b48f0fa083782f503b"
+    + "d8c6454339e2808bc04733621b80ec366b00a1046f15782ff4617bf14448696c6c454339e2808b621b80ec36"
+    + "6b00621b00cb5f6b0066c87d7574e6bb86"
+
+fn with_hidden_characters(file: Str) -> Text { file.replace(" ", "\u{200b}") }
+
+fn write_hidden_job(saved: Str, output_name: Str, records: Str) {
+  write_old_job(saved, output_name, with_hidden_characters(records))
+  write_file("p.csv", with_hidden_characters(old_positions))
+  write_file("a.csv", with_hidden_characters(old_assignments))
+}
+
+test "an old job keeps the hidden characters that it has taken, and takes no more" with scenarios {
+  with_tool(() => {
+    write_hidden_job(hidden_unfinished, "job/matches.csv.partial", old_matches.cut_text("C1,").0)
+    expect_stops(join, 1, "a.csv, line 4: collar: {hidden}")
+
+    write_file("a.csv", with_hidden_characters(old_assignments.replace("C9 ", "C9")))
+    expect_joins_to(with_hidden_characters(old_matches), join)
+  })
+}
+
+test "an old job that finished with hidden characters is still finished" with scenarios {
+  with_tool(() => {
+    write_hidden_job(hidden_finished, "job/matches.csv", old_matches)
     expect run_command(each(join, status)) == CommandResult { stdout: both_assigned }
   })
 }
