@@ -55,6 +55,7 @@ test "a position has no fix only if both coordinates are empty, and the rest is 
     ("A,{minute}, , ", bad(2, "latitude: must be a number from -90 to 90")),
     (",{minute},,", bad(2, "collar: can't be empty")),
     ("A ,{minute},,", bad(2, "collar: can't begin or end with a space, a tab or a no-break space")),
+    ("A\u{200b},{minute},,", bad(2, "collar: can't contain a hidden character")),
     ("A,noon,,", bad(2, "time: must be a date and time, such as 2026-01-02T03:04:05Z")),
   )
   expect lines_in("{header}{cells}\n{good}") == [expected, good_line()]

@@ -113,16 +113,13 @@ table Piece      | text: Str  | is_space: Bool {
   em_space       | "\u{2003}" | false
 }
 
-test "a name is read as written, unless it begins or ends with a space" (pieces: List<Piece>) {
-  [first, ..] = pieces else return
-  name = pieces.map(piece => piece.text).join("")
-  cell = each("{name}", "\"{name}\"")
+// In each column of names, the cell has to be refused for this reason, or else be read as `name`.
+fn expect_name(cell: Str, name: Str, refused: Str?) {
   times = "1970-01-01T00:01:00Z,1970-01-01T00:02:00Z"
   positions = position_header + position_line(cell)
   by_collar = "{assignment_header}{cell},{times},North"
   by_paddock = "{assignment_header}A,{times},{cell}"
-  if first.is_space or pieces[pieces.size - 1].is_space {
-    reason = "can't begin or end with a space, a tab or a no-break space"
+  if refused is some(reason) {
     expect refusal<Position>(positions) == "2: collar: {reason}"
     expect refusal<Assignment>(by_collar) == "2: collar: {reason}"
     expect refusal<Assignment>(by_paddock) == "2: paddock: {reason}"
@@ -131,6 +128,30 @@ test "a name is read as written, unless it begins or ends with a space" (pieces:
     expect read_all<Assignment>(by_collar) == [assignment(name, 1, 2, "North")]
     expect read_all<Assignment>(by_paddock) == [assignment("A", 1, 2, name)]
   }
+}
+
+test "a name is read as written, unless it begins or ends with a space" (pieces: List<Piece>) {
+  [first, ..] = pieces else return
+  name = pieces.map(piece => piece.text).join("")
+  is_stray = first.is_space or pieces[pieces.size - 1].is_space
+  reason = "can't begin or end with a space, a tab or a no-break space"
+  expect_name(each("{name}", "\"{name}\""), name, if is_stray { reason } else { none })
+}
+
+test "a name is read as written, unless it has a hidden character anywhere" {
+  // The last ones are the neighbors of U+200B and U+FEFF, and others that share bytes with them.
+  others = [0x200a, 0x200b, 0x200c, 0x300b, 0xfefe, 0xfeff, 0xff00, 0xfffd, 0x1feff, 0x2000b]
+  code = each(List.filled_by(0x100, i => i) + others)
+  character = Char.of(u32(code)) else panic("it's a character")
+  name = each("{character}AB", "A{character}B", "AB{character}", "{character}")
+  is_quoted = each(true, false)
+  is_stray = character is ' ' | '\t' | '\u{a0}' and name != "A{character}B"
+  is_syntax = character is '\n' | '"' or (not is_quoted and character is ',' | '\r')
+  if is_stray or is_syntax { return }  // Other tests have these.
+
+  cell = if is_quoted { "\"{name}\"" } else { name }
+  is_hidden = (code <= 0x1f and code != 9) or code is 0x7f | 0x200b | 0xfeff
+  expect_name(cell, name, if is_hidden { "can't contain a hidden character" } else { none })
 }
 
 fn position_line(collar: Str) -> Text { "{collar},1970-01-01T00:01:00Z,-43.5,172.6" }

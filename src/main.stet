@@ -11,7 +11,7 @@ import ./joiner { Joiner }
 import ./local_time { UnknownZone }
 import ./output { Output, OutputChanged }
 import ./prepare { AlreadyThere, BadLines, InputInTheWay }
-import ./records { Kind, has_stray_space }
+import ./records { Kind, has_hidden_character, has_stray_space }
 import ./work_folder { InUse }
 
 // The claims on job.run and prepare.run cover every change that the program makes to a file.
@@ -24,11 +24,14 @@ claim never uses csv.Writer.write_row except [csv.Writer.write_header, csv.Write
 claim never uses csv.Writer.write_cell except [csv.Writer.write_header, csv.Writer.write_record]
 claim never uses csv.Writer.take_text except [Output.flush, Draft.flush]
 
-// No record is ever joined whose collar or paddock has a space at either end.
-claim before Joiner.locate(_, position) { not has_stray_space(position.collar) }
+// No record is ever joined whose collar or paddock has a hidden character, or a space at either
+// end.
+spec fn is_good(name: Str) -> Bool { not has_hidden_character(name) and not has_stray_space(name) }
+
+claim before Joiner.locate(_, position) { is_good(position.collar) }
 
 claim before Joiner.add(_, assignment) {
-  not has_stray_space(assignment.collar) and not has_stray_space(assignment.paddock)
+  is_good(assignment.collar) and is_good(assignment.paddock)
 }
 
 // Matches each collar position to the paddock assignment that was in force at the time.

@@ -10,6 +10,13 @@ pub fn has_stray_space(name: Str) -> Bool {
   [" ", "\t", "\u{a0}"].any(space => name.starts_with(space) or name.ends_with(space))
 }
 
+// Nor can anyone see these, wherever they are.
+pub fn has_hidden_character(name: Str) -> Bool {
+  name.chars.any(
+    c => c is '\u{0}'..='\u{8}' | '\u{a}'..='\u{1f}' | '\u{7f}' | '\u{200b}' | '\u{feff}'
+  )
+}
+
 // The join never looks at the coordinates, so they're kept as they were written.
 pub type Latitude = Text where is_angle(it, 90.0), "must be a number from -90 to 90"
 pub type Longitude = Text where is_angle(it, 180.0), "must be a number from -180 to 180"
