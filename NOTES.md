@@ -16,7 +16,8 @@
 5. Progress that was saved isn't lost, and never counts a record that isn't safely on the disk.
 6. A file that looks finished is finished and right. Bad input, input that changed under a job, or a
    damaged job stops the join with a message.
-7. The join never takes a line whose collar or paddock has a space at either end.
+7. The join never takes a line whose collar or paddock has a space at either end, or a hidden
+   character anywhere.
 8. Once a job has begun its output, `status` never calls it missing or damaged unless it is: not while
    the join runs, not as it finishes, and not after a kill or a power cut.
 9. Every record that `prepare` reads is in OUT once, or is counted as repeated or without a fix. OUT
@@ -41,6 +42,9 @@
 - Collars and paddocks can't be empty, and are taken exactly as written, with their case and any
   spaces inside them. One that begins or ends with a space, a tab or a no-break space (U+00A0) is a bad
   line, quoted or not, and the message names its column. Nothing is trimmed.
+- So is one that has U+0000 to U+001F other than a tab, U+007F, U+200B or U+FEFF anywhere, and that's
+  the reason given if it has a stray space too. But a line that isn't valid CSV, as with a line feed in
+  a name or a CR that isn't quoted, is refused for that, and no column is named.
 - What a job has already taken isn't judged again. So one that an earlier release began may have such
   a name in its records, and goes on matching an assignment that it took with one.
 - Names aren't escaped for spreadsheets, so one such as `=North` may be taken for a formula.

@@ -120,7 +120,9 @@ collar,time,latitude,longitude,status,paddock,start,expiry
 Both files are UTF-8 CSV with a header, and one record on each line. Times are RFC 3339, with `Z` or
 an offset. `join` needs each file sorted by collar, comparing bytes (so `C10` comes before `C2`), and
 then by `time` or `start`. A collar or a paddock can't begin or end with a space, a tab or a no-break
-space.
+space. Nor can it have a hidden character anywhere: U+0000 to U+001F other than a tab, U+007F, U+200B
+or U+FEFF. **Other look-alike names aren't noticed.** `C1` with a Cyrillic `С`, or with another
+invisible character such as U+2060, is another collar.
 
 - An assignment is in force at its start, and no longer at its expiry.
 - Of those in force, the one that started last wins.
@@ -176,7 +178,8 @@ Proved, for every input:
   order of collar and time.
 - Sorted files are never refused as out of order. That's proved for a new job, and only tested for a
   resumed one.
-- No record is joined until its collar and its paddock have passed the check for stray spaces.
+- No record is joined until its collar and its paddock have passed the checks for stray spaces and
+  hidden characters.
 - The place in both inputs, the assignments that can still apply, the counts and the output's length
   are saved together, and read back exactly. Each place is just after the last record joined, and the
   output is synced before its length is saved.
@@ -193,7 +196,8 @@ Only tested:
 - That NAME finds the right rules, that they give the right offsets, and that an unknown one changes
   nothing. Times worked out by hand are tried around clock changes, and so are drawn inputs, stopped
   after every record. Jobs are also run again in another zone, after faults and kills, and in a race.
-- Which names have a stray space, on drawn names, and that jobs saved before that check still open.
+- Which names have a stray space or a hidden character, and that jobs saved before those checks still
+  open.
 - That an input is opened at the right record: its first, or the one that was waiting at the saved
   place. And that the output's saved length has just the records counted. The proofs above need both
   for a job to give the right file. Drawn inputs are stopped and resumed after every record.

@@ -4,7 +4,7 @@ import csv
 import time { Timestamp }
 import ./input { BadLine, Input }
 import ./prefix { Prefix }
-import ./records { Assignment, Kind, Name, Named, Position, Row, has_stray_space }
+import ./records { Assignment, Kind, Name, Named, Position, Row, flaw_in }
 
 // What a line holds, unless it's blank or a good header.
 pub type Line = row(Row) | no_fix | bad(BadLine)
@@ -18,9 +18,7 @@ data NoFix { collar: Name, time: Timestamp }
 NoFix is csv.Csv
 
 NoFix is Named {
-  fn column_with_stray_space(self) -> Str? {
-    if has_stray_space(@collar) { "collar" } else { none }
-  }
+  fn flaw_in_names(self) -> Text? { flaw_in("collar", @collar) }
 }
 
 // Passes on each line in turn. Returns none after a bad header, which ends the reading.

@@ -38,7 +38,7 @@ pub unique type Input<T: Named> {
   // Every record that this run has taken.
   pub readonly records: ProofOnly<List<T>> = proof_only([]),
 }
-  claim if @next is some(record) { record.column_with_stray_space() is none }
+  claim if @next is some(record) { record.flaw_in_names() is none }
   claim every method except [advance] {
     identical(@next, old @next) and @taken == old @taken and identical(@records, old @records)
   }
@@ -173,10 +173,7 @@ pub fn Input.has_empty_cell(self, column: Str) -> Bool { @rows.get(column) == ""
 // Judges the current row as a record of type R, which may have fewer columns than T.
 pub fn decode_row<R: csv.Csv + Named + Owned, T: Named>(input: Input<T>) -> R {
   record = input.rows.decode<R>() catch e { fail input.bad_line(describe(e)) }
-  if record.column_with_stray_space() is some(column) {
-    fail input.bad_line("{column}: can't begin or end with a space, a tab or a no-break space")
-  }
-
+  if record.flaw_in_names() is some(flaw) { fail input.bad_line(flaw) }
   record
 }
 

@@ -154,6 +154,15 @@ test "a name is read as written, unless it has a hidden character anywhere" {
   expect_name(cell, name, if is_hidden { "can't contain a hidden character" } else { none })
 }
 
+test "a line break in a name is refused as bad CSV, unless it's a quoted CR" {
+  (cell, reason) = each(
+    ("A\rB", "a CR isn't followed by an LF"),
+    ("A\nB", "a row has a different number of cells than the header"),
+    ("\"A\nB\"", "a quote isn't closed"),
+  )
+  expect refusal<Position>(position_header + position_line(cell)) == "2: {reason}"
+}
+
 fn position_line(collar: Str) -> Text { "{collar},1970-01-01T00:01:00Z,-43.5,172.6" }
 
 // Returns the place after the first `count` positions.
@@ -165,13 +174,23 @@ fn place_after(contents: Str, count: Int) -> Prefix {
 }
 
 test "resumes at any record, whatever lies between them" {
-  // Only the first byte-order mark is dropped, wherever the reading starts.
-  collars = ["A", "\u{feff}B", "C"]
+  collars = ["A", "B", "C"]
   gap = each("\n", "\r\n", "\n\n\r\n")
   contents = "\u{feff}\n{position_header}" + collars.map(position_line).join(gap) + each("", gap)
   count = each(0..=3)
   resumed = open<Position>("in", place_after(contents, count))
   expect resumed.next == collars.get(count).map(collar => position(collar, 1))
+}
+
+test "only the first byte-order mark is dropped, wherever the reading starts" {
+  contents = "\u{feff}{position_header}{position_line("A")}\n"
+  place = place_after(contents, 1)
+  io.save("in", contents + position_line("\u{feff}B"))
+  expect open<Position>("in", place) fails BadLine {
+    line: 3,
+    reason: "collar: can't contain a hidden character",
+    ..,
+  }
 }
 
 test "a resumed file still counts lines from its start" {

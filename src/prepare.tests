@@ -331,7 +331,7 @@ test "joining prepared assignments gives the paddock that the unsorted lines giv
 }
 
 test "odd cells are written as in matches.csv, and the join accepts them" with scenarios {
-  collar = each("\"a,b\"", "\"a\"\"b\"", "\"a\rb\"", "\u{feff}a", "=a", "\"a\"", "\u{0}", "\",\"")
+  collar = each("\"a,b\"", "\"a\"\"b\"", "a\tb", "\u{2060}a", "=a", "\"a\"", "\u{85}", "\",\"")
   time =
     each("0000-01-01T01:00:00+01:00", "9999-12-31T23:59:59.9999999999Z", "2016-12-31T23:59:60.5Z")
   with_program(() => {

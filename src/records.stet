@@ -12,6 +12,8 @@ pub fn has_stray_space(name: Str) -> Bool {
 
 // Nor can anyone see these, wherever they are.
 pub fn has_hidden_character(name: Str) -> Bool {
+  // Most names are plain ASCII, and this is quicker than decoding them.
+  if name.bytes.all(byte => byte is ' '..='~') { return false }
   name.chars.any(
     c => c is '\u{0}'..='\u{8}' | '\u{a}'..='\u{1f}' | '\u{7f}' | '\u{200b}' | '\u{feff}'
   )
@@ -38,21 +40,22 @@ pub Row is Bytes
 pub Assignment is csv.Csv
 pub Position is csv.Csv
 
-// A line is bad if one of its names has a stray space. That isn't a rule of Name, since a
-// checkpoint from an earlier release may hold such a name, and still has to open.
-pub trait Named { column_with_stray_space(self) -> Str? }
+// Says why this name makes its line bad, if it does. That isn't a rule of Name, since a checkpoint
+// from an earlier release may hold such a name, and still has to open.
+pub fn flaw_in(column: Str, name: Str) -> Text? {
+  if has_hidden_character(name) { return "{column}: can't contain a hidden character" }
+  if not has_stray_space(name) { return none }
+  "{column}: can't begin or end with a space, a tab or a no-break space"
+}
+
+pub trait Named { flaw_in_names(self) -> Text? }
 
 pub Assignment is Named {
-  fn column_with_stray_space(self) -> Str? {
-    if has_stray_space(@collar) { return "collar" }
-    if has_stray_space(@paddock) { "paddock" } else { none }
-  }
+  fn flaw_in_names(self) -> Text? { flaw_in("collar", @collar) else flaw_in("paddock", @paddock) }
 }
 
 pub Position is Named {
-  fn column_with_stray_space(self) -> Str? {
-    if has_stray_space(@collar) { "collar" } else { none }
-  }
+  fn flaw_in_names(self) -> Text? { flaw_in("collar", @collar) }
 }
 
 pub type Kind = assignment | position
