@@ -1189,3 +1189,20 @@ test "no option of any command can be given twice, however it's written" with sc
     expect_given_twice(option, "{command} {first} {option}{each(" ", "=")}{value}{each("", "0")}")
   })
 }
+
+test "a job's folder is the same however its path ends" with scenarios {
+  folder = each("job", "./job") + each("/", "/.", "/./", "/./.", "//.")
+  with_tool(() => {
+    if each(true, false) { stop_partway() }
+    expect_joins_to(matches, join.replace("--job job", "--job {folder}"))
+    expect run_command("status --job {folder}") == CommandResult { stdout: finished }
+  })
+}
+
+test "a job can be in the current folder, by any name" with scenarios {
+  with_tool(() => {
+    command = join.replace("--job job", "--job {each(".", "./.", "/here/.")}")
+    expect run_command(command) == CommandResult { stdout: finished }
+    expect read_file("matches.csv") == matches
+  })
+}

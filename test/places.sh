@@ -42,3 +42,10 @@ mkdir job
 ln -s ../here.csv job/matches.csv.partial
 fails_with_2 join --positions all.csv --assignments usb/a.csv --job job
 cmp ../expected here.csv
+
+# A job's folder may end in /., whether or not it's there yet, or has the inputs in it.
+cp usb/a.csv a.csv
+for job in new/. ./. "$PWD/."; do
+  "$PROGRAM" join --positions all.csv --assignments a.csv --job "$job"
+  test -s "$job/matches.csv"
+done
