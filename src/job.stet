@@ -118,8 +118,8 @@ pub fn run(
 ) -> Finished {
   claim never uses files except [
     files.read,
-    io.make_folders,
-    io.lock,
+    io.Folder.open_or_create,
+    io.Folder.lock,
     io.sync,
     output.open,
     output.Output.flush,
@@ -179,7 +179,7 @@ pub fn run(
 
   // The job is locked before its checkpoint is read, and the checkpoint is durable by then.
   claim before state(_) {
-    io.lock returned _ and after io.lock returned _ { io.sync(folder) returned _ }
+    io.Folder.lock returned _ and after io.Folder.lock returned _ { io.sync(folder) returned _ }
   }
 
   // The output gets its final name only after a save that has both inputs at their ends, and once
@@ -215,8 +215,8 @@ pub fn run(
     if io.is_same_file(path, partial_path(folder)) { fail InputIsOutput { file: path.display() } }
   }
 
-  io.make_folders(folder)
-  _lock = io.lock("{folder}/", wait: 0s) catch io.Error { reason: :busy, .. } { fail Busy {} }
+  opened = io.Folder.open_or_create(folder)
+  _lock = opened.lock(wait: 0s) catch io.Error { reason: :busy, .. } { fail Busy {} }
 
   // The last run may have been killed between a rename and its sync, and this one builds on that.
   io.sync(folder)
