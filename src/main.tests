@@ -1206,3 +1206,19 @@ test "a job can be in the current folder, by any name" with scenarios {
     expect read_file("matches.csv") == matches
   })
 }
+
+const other_join = "join --positions other.csv --assignments a.csv --job job"
+
+test "a join whose folder is renamed leaves the next job of that name alone" with scenarios {
+  with_tool(() => {
+    write_file("other.csv", two_positions)
+    first = join_while(() => {
+      move("job", "old")
+      expect run_command(other_join) == CommandResult { stdout: both_assigned }
+    })
+
+    expect run_command(status) == CommandResult { stdout: both_assigned }
+    expect first == CommandResult { stdout: finished } and read_file("old/matches.csv") == matches
+    expect run_command(join.replace("--job job", "--job old")) == first
+  })
+}

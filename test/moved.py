@@ -51,6 +51,11 @@ def finish(process):
     return process.returncode, stdout, stderr
 
 
+def run(arguments):
+    result = subprocess.run([PROGRAM, *arguments], capture_output=True, text=True)
+    return result.returncode, result.stdout, result.stderr
+
+
 write("p.csv", positions)
 prepare, draft = ["prepare", "positions", "--into", "out.csv", "p.csv"], "out.csv.preparing/draft"
 prepared = f"prepared: {COUNT} read, {COUNT} written, 0 repeated, 0 without a fix\n"
@@ -71,3 +76,16 @@ with paused(prepare, draft) as first:
     assert result == (0, prepared, ""), result
 assert read("out.csv") == positions
 assert (sorted(os.listdir("out.csv.preparing")), read(draft)) == left_by_second
+
+# The next job is run to its end while the first is paused, in a folder that has taken its name.
+write("a.csv", "collar,start,expiry,paddock\n")
+write("small.csv", HEADER + "".join(f"{record}\n" for record in records[:3]))
+join = ["join", "--assignments", "a.csv", "--positions"]
+small, large = ((0, f"finished: {n} joined, 0 assigned, {n} unassigned\n", "") for n in (3, COUNT))
+with paused([*join, "p.csv", "--job", "j"], "j/checkpoint") as first:
+    os.rename("j", "j-old")
+    assert run([*join, "small.csv", "--job", "j"]) == small
+    result = finish(first)
+assert run(["status", "--job", "j"]) == small
+assert result == large and run([*join, "p.csv", "--job", "j-old"]) == large, result
+assert read("j-old/matches.csv").splitlines()[1:] == [f"{record},unassigned,,," for record in records]
