@@ -1222,3 +1222,83 @@ test "a join whose folder is renamed leaves the next job of that name alone" wit
     expect run_command(join.replace("--job job", "--job old")) == first
   })
 }
+
+// Every file below the folder that's now called "job".
+fn files_in_job() -> List<(Text, List<u8>)> {
+  whole_disk().0
+    .filter_map((name, bytes) => if name.starts_with("job/") { (name, bytes) } else { none })
+}
+
+test "whenever its folder is moved, a join changes nothing in the next job of that name"
+    with scenarios {
+  (is_resumed, next_is_finished, last_operation) = (each(true, false), each(true, false), 130)
+  operation = each(1..=last_operation)
+  with_tool(() => {
+    if is_resumed { stop_partway() } else { write_file("job/notes.txt", "calving\n") }
+    write_file("other.csv", two_positions + if next_is_finished { "" } else { "bad\n" })
+    (first, next_job) = sim.pause_at_file_operation(
+      operation,
+      1m,
+      () => run_command("{join} --save-every 6"),
+      _ => {
+        move("job", "old")
+        expect run_command("{other_join} --save-every 1").exit_code == Int(not next_is_finished)
+        files_in_job()
+      },
+    )
+
+    if operation == last_operation { expect next_job is none }  // So none was left out.
+    if next_job is none { return }
+    expect files_in_job() == next_job
+
+    // Until it has opened its folder, it's just a later run of the next job, with other inputs.
+    if first.exit_code == 3 {
+      expect first.stderr.starts_with("collars: p.csv isn't the file that this job joined")
+    } else {
+      expect first == CommandResult { stdout: finished } and read_file("old/matches.csv") == matches
+    }
+
+    expect run_command(join.replace("--job job", "--job old")) == CommandResult { stdout: finished }
+    expect read_file("old/matches.csv") == matches
+  })
+}
+
+test "whenever its folder is moved, status answers for one job or the other" with scenarios {
+  (from, last_operation) = (each(Milestone.checkpoint, Milestone.end), 30)
+  operation = each(1..=last_operation)
+  with_tool(() => {
+    from.reach()
+    earlier = status_due()
+    write_file("other.csv", two_positions)
+    (answer, moved) = sim.pause_at_file_operation(
+      operation,
+      1m,
+      () => run_command(status),
+      _ => {
+        move("job", "old")
+        expect run_command(other_join).exit_code == 0
+      },
+    )
+
+    if operation == last_operation { expect moved is none }  // So none was left out.
+    expect answer == earlier or answer == status_due()
+  })
+}
+
+test "a job's files may be links to others in its folder" with scenarios {
+  with_tool(() => {
+    write_file("job/kept/records", "old")
+    make_link("job/checkpoint", to: "progress")
+    make_link(
+      "job/matches.csv.partial",
+      to: each("kept/records", "/here/job/kept/records", "../job/kept/records"),
+    )
+    write_file("other.csv", positions.replace("-43.54", "south"))
+    expect run_command("{other_join} --save-every 1").exit_code == 1
+    for command in [join, join, status] {
+      expect run_command(command) == CommandResult { stdout: finished }
+    }
+
+    expect read_file("job/kept/records") == matches and read_file_bytes("job/progress") is not none
+  })
+}
