@@ -29,6 +29,7 @@
 13. The zone never changes which paddock a position gets, or the order of the records.
 14. When `prepare` succeeds, OUT is there and holds exactly the records that it counted as written.
 15. No command ignores an option that it was given.
+16. A run never changes another job's files.
 
 ## Other rules
 - An option that's given twice exits with 2 before any file is looked at, even if the values agree.
@@ -68,6 +69,8 @@
   that was already taken from the other, is refused with exit code 3.
 - Running a finished job again checks its files and changes nothing. If an input has gained records,
   it's refused with exit code 3.
+- If a job's folder is moved while a command runs, that command goes on in the moved folder. Its
+  messages still use the name that it was given.
 - A `matches.csv` that's already there is never replaced.
 - `matches.csv.partial` belongs to the job, so one with no checkpoint is overwritten. If it's a link to
   another file in the folder, that file is.

@@ -7,6 +7,7 @@ import io
 import ./checkpoint { Checkpoint, Counts }
 import ./history { History }
 import ./input { BadLine }
+import ./job_folder { JobFile, JobFolder, leads_to }
 import ./local_time { TimeZone }
 import ./merge { Merge }
 import ./output
@@ -29,34 +30,32 @@ pub data Busy {}
 // An input is the very file that the job would write.
 pub data InputIsOutput { file: Text }
 
-fn checkpoint_path(folder: Path) -> Path { "{folder}/checkpoint" }
-fn partial_path(folder: Path) -> Path { "{folder}/matches.csv.partial" }
-fn finished_path(folder: Path) -> Path { "{folder}/matches.csv" }
-
-fn load(folder: Path) -> Checkpoint? {
+fn load(folder: JobFolder) -> Checkpoint? {
   // It's what the file holds, and none only if there's no file.
   claim if succeeds {
     match result {
-      some(_) => any io.read(path, _) returned saved {
-        path == checkpoint_path(folder) and result == checkpoint.decode(saved)
-      }
-      none => io.read(checkpoint_path(folder)) failed io.Error { reason: :missing, .. }
+      some(_) => any io.Folder.read(_, _, _) returned saved { result == checkpoint.decode(saved) }
+      none => io.Folder.read failed io.Error { reason: :missing, .. }
     }
   }
 
-  path = checkpoint_path(folder)
-  saved = io.read(path) catch io.Error { reason: :missing, .. } { return none }
-  checkpoint.decode(saved) else fail CheckpointLost { file: path.display() }
+  claim before io.Folder.read(_, name, _) { leads_to(:checkpoint, name) }
+
+  name = folder.follow(:checkpoint)
+  saved = folder.opened.read(name) catch io.Error { reason: :missing, .. } { return none }
+  checkpoint.decode(saved) else fail CheckpointLost { file: folder.name_of(:checkpoint) }
 }
 
-fn save(folder: Path, progress: Checkpoint) {
+fn save(folder: JobFolder, progress: Checkpoint) {
+  claim never uses files except [files.read, io.Folder.save]
+
   // One durable save writes a file that reads back as this checkpoint.
-  claim if succeeds { io.save returned _ }
-  claim before io.save(path, saved, is_durable) {
-    path == checkpoint_path(folder) and checkpoint.decode(saved) == progress and is_durable
+  claim if succeeds { io.Folder.save returned _ }
+  claim before io.Folder.save(_, name, saved, _, is_durable) {
+    leads_to(:checkpoint, name) and checkpoint.decode(saved) == progress and is_durable
   }
 
-  io.save(checkpoint_path(folder), checkpoint.encode(progress))
+  folder.opened.save(folder.follow(:checkpoint), checkpoint.encode(progress))
 }
 
 pub type Stage = no_job | unfinished | finished
@@ -66,42 +65,39 @@ pub data State { stage: Stage, progress: Checkpoint }
 // This needs no lock, because of the order in which it looks. The checkpoint never changes once the
 // finished file is there. Before that, the partial file is there from before the first checkpoint
 // until it's renamed.
-pub fn state(folder: Path) -> State {
+pub fn state(folder: JobFolder) -> State {
   claim never uses files except [files.read]
 
   // The progress is the saved checkpoint. It's the beginning only if there's none.
   claim if succeeds {
-    last load(read_from) returned saved
-      and read_from == folder
-      and result.progress == (saved else checkpoint.beginning())
+    last load returned saved and result.progress == (saved else checkpoint.beginning())
   }
 
   // A job is only called finished once its whole output has been checked against that.
   claim if succeeds and result.stage is :finished {
-    output.verify(finished_path(folder), result.progress.output) returned _
+    output.verify(_, JobFile.finished, result.progress.output) returned _
   }
 
   // It's only called unfinished if its output was seen.
   claim if succeeds and result.stage is :unfinished {
-    io.exists(partial_path(folder)) returned true
+    JobFolder.has(_, JobFile.partial) returned true
   }
 
-  if not io.exists(folder) { fail io.error(folder, :missing) }
-  if not io.exists(finished_path(folder)) {
+  if not folder.has(:finished) {
     saved = load(folder)
-    if io.exists(partial_path(folder)) {
+    if folder.has(:partial) {
       return State { stage: :unfinished, progress: saved else checkpoint.beginning() }
     }
 
     // A join may have renamed it since the first look.
-    if not io.exists(finished_path(folder)) {
-      if saved is not none { fail OutputMissing { folder: folder.display() } }
+    if not folder.has(:finished) {
+      if saved is not none { fail OutputMissing { folder: folder.opened.name } }
       return State { stage: :no_job, progress: checkpoint.beginning() }
     }
   }
 
-  progress = load(folder) else fail CheckpointLost { file: checkpoint_path(folder).display() }
-  output.verify(finished_path(folder), progress.output)
+  progress = load(folder) else fail CheckpointLost { file: folder.name_of(:checkpoint) }
+  output.verify(folder, :finished, progress.output)
   State { stage: :finished, progress }
 }
 
@@ -112,33 +108,39 @@ pub data Finished { counts: Counts, unended_inputs: List<Text> }
 pub fn run(
   positions: Path,
   assignments: Path,
-  folder: Path,
+  path: Path,
   interval: Interval,
   zone: TimeZone,
 ) -> Finished {
+  // It opens one folder, and every change that it makes is to a name or an open file in that one.
+  claim never uses io.Folder.open_to_read
+  claim never uses io.Folder.subfolder
+  claim before io.Folder.open_or_create(opening) {
+    opening == path and not io.Folder.open_or_create called
+  }
+
   claim never uses files except [
     files.read,
     io.Folder.open_or_create,
     io.Folder.lock,
-    io.sync,
+    io.Folder.sync,
     output.open,
     output.Output.flush,
     output.Output.sync,
     save,
-    io.rename_new,
+    io.Folder.rename_new,
   ]
 
   // Both places, the joiner, the counts and the output are restored from the same checkpoint.
   claim before merge.open(positions_path, assignments_path, from) {
     positions_path == positions
       and assignments_path == assignments
-      and last state(read_from) returned found
-      and read_from == folder
+      and last state returned found
       and from == found.progress
   }
 
-  claim before output.open(path, kept, _) {
-    path == partial_path(folder) and last merge.open(_, _, from) returned _ and kept == from.output
+  claim before output.open(_, kept, _) {
+    last merge.open(_, _, from) returned _ and kept == from.output
   }
 
   // The output is written in this run's zone, which every checkpoint records. A job that has saved
@@ -153,9 +155,8 @@ pub fn run(
   claim if succeeds { merge.open returned _ }
 
   // They're saved as one too, as the latest batch left them, once all its output has been synced.
-  claim before save(into, progress) {
-    into == folder
-      and last Merge.run_batch(merging, _, _) returned _
+  claim before save(_, progress) {
+    last Merge.run_batch(merging, _, _) returned _
       and merging.is_at(progress)
       and last output.Output.sync returned synced
       and progress.output == synced
@@ -179,30 +180,31 @@ pub fn run(
 
   // The job is locked before its checkpoint is read, and the checkpoint is durable by then.
   claim before state(_) {
-    io.Folder.lock returned _ and after io.Folder.lock returned _ { io.sync(folder) returned _ }
+    io.Folder.lock returned _
+      and after io.Folder.lock returned _ { io.Folder.sync(_, "") returned _ }
   }
 
   // The output gets its final name only after a save that has both inputs at their ends, and once
   // the whole file has been checked against that checkpoint.
-  claim before io.rename_new(from, to, is_durable) {
-    from == partial_path(folder)
-      and to == finished_path(folder)
+  claim before io.Folder.rename_new(_, from, to, is_durable, _) {
+    from == JobFile.partial.file_name
+      and to == JobFile.finished.file_name
       and is_durable
       and last Merge.run_batch(merging, _, _) returned _
       and merging.is_done()
       and last save(_, progress) returned _
       and merging.is_at(progress)
-      and output.verify(from, progress.output) returned _
+      and output.verify(_, JobFile.partial, progress.output) returned _
   }
 
   // Both inputs are read back too, after that save.
-  claim before io.rename_new(_, _, _) {
+  claim before io.Folder.rename_new(_, _, _, _, _) {
     after save returned _ { Merge.verify_inputs returned _ }
   }
 
   // It only succeeds if the job is finished, and then it gives the counts that were saved.
   claim if succeeds {
-    (io.rename_new returned _
+    (io.Folder.rename_new returned _
         and last save(_, progress) returned _
         and result.counts == progress.counts)
       or (last state returned found
@@ -211,15 +213,17 @@ pub fn run(
         and Merge.fail_if_longer returned _)
   }
 
-  for path in [positions, assignments] {
-    if io.is_same_file(path, partial_path(folder)) { fail InputIsOutput { file: path.display() } }
+  for file in [positions, assignments] {
+    if io.is_same_file(file, JobFile.partial.path_in(path)) {
+      fail InputIsOutput { file: file.display() }
+    }
   }
 
-  opened = io.Folder.open_or_create(folder)
-  _lock = opened.lock(wait: 0s) catch io.Error { reason: :busy, .. } { fail Busy {} }
+  folder = job_folder.open_or_create(path)
+  _lock = folder.opened.lock(wait: 0s) catch io.Error { reason: :busy, .. } { fail Busy {} }
 
   // The last run may have been killed between a rename and its sync, and this one builds on that.
-  io.sync(folder)
+  folder.opened.sync()
 
   State { stage, progress: from } = state(folder)
   if not from.suits(zone.id) {
@@ -232,7 +236,7 @@ pub fn run(
     return Finished { counts: from.counts, unended_inputs: merging.unended_inputs() }
   }
 
-  var out = output.open(partial_path(folder), from.output, zone)
+  var out = output.open(folder, from.output, zone)
   loop {
     invariant every past: History {
       if from.sums_up(past) { merging.carries_on(past, out) }
@@ -251,7 +255,7 @@ pub fn run(
 
   // The lock doesn't stop another program from writing to these files while the join runs.
   merging.verify_inputs()
-  output.verify(partial_path(folder), out.written)
-  io.rename_new(partial_path(folder), finished_path(folder))
+  output.verify(folder, :partial, out.written)
+  folder.opened.rename_new(JobFile.partial.file_name, JobFile.finished.file_name)
   Finished { counts: merging.counts, unended_inputs: merging.unended_inputs() }
 }

@@ -7,6 +7,7 @@ import system
 import ./draft { Draft }
 import ./input { BadLine, InputChanged }
 import ./job { Busy, CheckpointLost, InputIsOutput, OutputMissing, ZoneChanged }
+import ./job_folder
 import ./joiner { Joiner }
 import ./local_time { UnknownZone }
 import ./output { Output, OutputChanged }
@@ -98,7 +99,7 @@ fn run(command: Command) {
       Console.print("finished: {done.counts.summary()}")
     }
     :status(status) => {
-      state = job.state(status.job.path())
+      state = job.state(job_folder.open_to_read(status.job.path()))
       if state.stage is :no_job { fail NoJob { folder: status.job.path().display() } }
       Console.print("{state.stage.name}: {state.progress.counts.summary()}")
     }

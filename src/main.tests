@@ -1224,9 +1224,10 @@ test "a join whose folder is renamed leaves the next job of that name alone" wit
 }
 
 // Every file below the folder that's now called "job".
-fn files_in_job() -> List<(Text, List<u8>)> {
-  whole_disk().0
-    .filter_map((name, bytes) => if name.starts_with("job/") { (name, bytes) } else { none })
+fn files_in_job() -> Map<Text, List<u8>> {
+  var files = whole_disk().0
+  files.retain((name, _) => name.starts_with("job/"))
+  files
 }
 
 test "whenever its folder is moved, a join changes nothing in the next job of that name"

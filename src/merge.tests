@@ -2,6 +2,7 @@ import io
 import system { FakeDisk }
 import ./examples { Herd, assignments_file, positions_file }
 import ./input { InputChanged }
+import ./job_folder
 import ./local_time { TimeZone }
 import ./output
 
@@ -11,7 +12,8 @@ with Fs, Disk, FileInfo, FileControl = FakeDisk.new()
 // ahead, as one does that's killed before its next save.
 fn one_run(saved: [u8], unsaved_steps: Int, zone: TimeZone) -> (List<u8>, Bool) {
   from = checkpoint.decode(saved) else panic("the checkpoint is damaged")
-  var merging = open("p.csv", "a.csv", from), out = output.open("out.csv", from.output, zone)
+  var merging = open("p.csv", "a.csv", from)
+  var out = output.open(job_folder.open_or_create("job"), from.output, zone)
   merging.run_batch(edit out, 1)
   progress = merging.checkpoint(out.sync(), out.zone.id)
   is_done = merging.is_done()
@@ -31,7 +33,7 @@ fn expect_joins_a_record_at_a_time(herd: Herd, unsaved_steps: Int, zone: TimeZon
     saved = next
   }
 
-  expect io.read_text("out.csv") == whole
+  expect io.read_text("job/matches.csv.partial") == whole
   expect checkpoint.decode(saved)?.counts == examples.counts_in(whole)
 }
 
@@ -78,7 +80,7 @@ fn save_without(herd: Herd, missing: Int) -> Int {
 // Resumes from `from`, and takes `count` records or as many as are left.
 fn resume(from: Checkpoint, count: Int) -> Checkpoint {
   var merging = open("p.csv", "a.csv", from)
-  var out = output.open("out.csv", from.output, local_time.utc())
+  var out = output.open(job_folder.open_or_create("job"), from.output, local_time.utc())
   merging.run_batch(edit out, count)
   merging.checkpoint(out.sync(), out.zone.id)
 }
@@ -98,7 +100,7 @@ test "a record that's added in order between runs is joined, unless the job is p
     io.save("a.csv", assignments_file(herd.assignments()))
     if taken <= earlier {
       _ = resume(stopped, total)
-      expect io.read_text("out.csv") == herd.plain_output()
+      expect io.read_text("job/matches.csv.partial") == herd.plain_output()
     } else {
       expect resume(stopped, total) fails InputChanged(changed) and changed.file == file
     }

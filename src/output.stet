@@ -2,6 +2,7 @@
 import csv
 import io
 import time { Timestamp }
+import ./job_folder { JobFile, JobFolder, leads_to }
 import ./local_time { TimeZone, names }
 import ./prefix { Prefix }
 import ./records { Assignment, Position }
@@ -126,20 +127,23 @@ pub unique type Output {
 
 // Opens the file to append after `kept`, which is empty for a new job. Whatever follows that part
 // was written after the last checkpoint, so it's cut off, and the join will write it again.
-pub fn open(path: Path, kept: Prefix, zone: TimeZone) -> Output {
+pub fn open(folder: JobFolder, kept: Prefix, zone: TimeZone) -> Output {
+  claim never uses files except [files.read, io.Folder.open_to_write, io.File.resize]
   claim if succeeds { result.written == kept and result.appended.is_empty() }
   claim if succeeds { identical(result.zone, zone) }
 
   // The file is cut to exactly that part, and isn't touched until that part has passed its check.
   claim if succeeds {
-    result.file.name == path.display() and any io.File.resize(file, size) returned _ {
-      file.name == path.display() and size == kept.size
-    }
+    (any io.Folder.open_to_write returned opened { opened.name == result.file.name })
+      and any io.File.resize(file, size) returned _ {
+        file.name == result.file.name and size == kept.size
+      }
   }
 
   claim before io.File.resize(_, size) { size == kept.size }
-  claim before io.open_to_write(_, _, _) {
-    kept.size == 0 or Prefix.is_start_of(kept, path) returned true
+  claim before read_back(_, file) { file is :partial }
+  claim before io.Folder.open_to_write(_, name, _, _, _) {
+    leads_to(:partial, name) and (kept.size == 0 or Prefix.is_start_of(kept, _) returned true)
   }
 
   // Only a new file gets a header.
@@ -148,8 +152,11 @@ pub fn open(path: Path, kept: Prefix, zone: TimeZone) -> Output {
   }
 
   is_new = kept.size == 0
-  if not is_new and not kept.is_start_of(path) { fail OutputChanged { file: path.display() } }
-  file = io.open_to_write(path)
+  if not is_new and not kept.is_start_of(read_back(folder, :partial)) {
+    fail OutputChanged { file: folder.name_of(:partial) }
+  }
+
+  file = folder.opened.open_to_write(folder.follow(:partial))
   file.resize(kept.size)
 
   var pending = csv.Writer.for_programs(',', line_ending: :lf)
@@ -159,10 +166,22 @@ pub fn open(path: Path, kept: Prefix, zone: TimeZone) -> Output {
 }
 
 // Fails unless the file is exactly `whole`.
-pub fn verify(path: Path, whole: Prefix) {
-  claim if succeeds { Prefix.is_all_of(whole, path) returned true }
+pub fn verify(folder: JobFolder, file: JobFile, whole: Prefix) {
+  claim before read_back(_, opening) { opening == file }
+  claim if succeeds { Prefix.fills(whole, _) returned true }
 
-  if not whole.is_all_of(path) { fail OutputChanged { file: path.display() } }
+  if not whole.fills(read_back(folder, file)) { fail OutputChanged { file: folder.name_of(file) } }
+}
+
+fn read_back(folder: JobFolder, file: JobFile) -> io.File {
+  claim before io.Folder.open(_, name) { leads_to(file, name) }
+
+  folder.opened.open(folder.follow(file)) catch io.Error {
+    reason: :missing | :is_folder | :not_file,
+    ..,
+  } {
+    fail OutputChanged { file: folder.name_of(file) }
+  }
 }
 
 pub fn Output.append(edit self, position: Position, found: Assignment?) {

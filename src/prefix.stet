@@ -17,14 +17,8 @@ pub fn Prefix.extend(edit self, more: [u8]) {
   @checksum = crc.crc64(@checksum, more)
 }
 
-// Reads the file back. One that's missing has no prefix.
-pub fn Prefix.is_start_of(self, path: Path) -> Bool {
-  file = io.open(path) catch io.Error { reason: :missing, .. } { return false }
-  @begins(file)
-}
-
 // Reads the file back.
-pub fn Prefix.begins(self, file: io.File) -> Bool {
+pub fn Prefix.is_start_of(self, file: io.File) -> Bool {
   var found = Prefix {}
   file.read_with(max_bytes: @size, chunk => found.extend(chunk)) catch e {
     if file.size() >= @size { fail e }  // Otherwise it was cut while it was read.
@@ -35,19 +29,23 @@ pub fn Prefix.begins(self, file: io.File) -> Bool {
 
 pub fn Prefix.fills(self, file: io.File) -> Bool {
   claim if succeeds and result {
-    Prefix.begins(self, _) returned true and any io.File.size returned size { size == @size }
+    Prefix.is_start_of(self, _) returned true and any io.File.size returned size { size == @size }
   }
 
-  file.size() == @size and @begins(file)
+  file.size() == @size and @is_start_of(file)
 }
 
+// A file that's missing has no prefix.
 pub fn Prefix.is_all_of(self, path: Path) -> Bool {
+  claim before io.open(opening) { opening == path }
   claim if succeeds and result {
-    Prefix.is_start_of(self, path) returned true
+    Prefix.is_start_of(self, _) returned true
       and any io.stat(asked) returned found { asked == path and found?.size == @size }
   }
 
-  io.stat(path)?.size == @size and @is_start_of(path)
+  if io.stat(path)?.size != @size { return false }
+  file = io.open(path) catch io.Error { reason: :missing, .. } { return false }
+  @is_start_of(file)
 }
 
 test "it doesn't matter where the bytes were split" (first: List<u8>, second: List<u8>) {
