@@ -110,10 +110,14 @@ fn Draft.flush(edit self) {
 }
 
 // Makes the whole file durable.
-pub fn Draft.finish(edit self) {
+pub fn Draft.finish(edit self, work: io.Folder) {
   claim if succeeds { Draft.flush returned _ and io.File.sync returned _ }
   claim before io.File.add(_, _) { not io.File.sync called }
 
   @flush()
+
+  // Syncing a file that has lost its name would fail too, but with warnings meant for a programmer.
+  named = work.stat(name) else fail @file.error(:changed)
+  if not named.is_same_file(@file.stat()) { fail @file.error(:changed) }
   @file.sync()
 }

@@ -4,9 +4,10 @@ import ./examples { Report, assignment, assignments_file, position, positions_fi
 with Fs, Disk, FileInfo, FileControl = FakeDisk.new()
 
 fn write_draft(kind: Kind, rows: [Row]) -> Draft {
-  var draft = create(io.Folder.open_to_edit("."), kind)
+  work = io.Folder.open_to_edit(".")
+  var draft = create(work, kind)
   for number, row in rows { draft.add(Entry { row, number }) }
-  draft.finish()
+  draft.finish(work)
   draft
 }
 

@@ -156,7 +156,7 @@ fn Intake.into_draft(take self, kind: Kind, work: io.Folder) -> Draft {
 
   var out = draft.create(work, kind)
   (take @sorter).finish(entry => out.add(entry))
-  out.finish()
+  out.finish(work)
   out
 }
 

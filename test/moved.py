@@ -60,11 +60,13 @@ write("p.csv", positions)
 prepare, draft = ["prepare", "positions", "--into", "out.csv", "p.csv"], "out.csv.preparing/draft"
 prepared = f"prepared: {COUNT} read, {COUNT} written, 0 repeated, 0 without a fix\n"
 
-with paused(prepare, draft) as process:
-    os.truncate(draft, len(HEADER))
-    result = finish(process)
+for harm in lambda: os.truncate(draft, len(HEADER)), lambda: os.remove(draft), lambda: os.rename("new", draft):
+    write("new", HEADER)
+    with paused(prepare, draft) as process:
+        harm()
+        result = finish(process)
     assert result == (2, "", f"collars: {draft}: it has changed since it was read\n"), result
-assert os.listdir() == ["p.csv"]
+    assert not os.path.exists("out.csv") and not os.path.exists("out.csv.preparing")
 
 # The second run is killed while it drafts, in a work folder that has taken the name of the first's.
 with paused(prepare, draft) as first:
