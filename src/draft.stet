@@ -45,6 +45,8 @@ pub unique type Draft {
   claim every method except [add] { @given == old @given }
 
 pub fn create(work: io.Folder, kind: Kind) -> Draft {
+  claim before io.Folder.create_new(_, created, _, _, _) { created == name }
+
   var pending = csv.Writer.for_programs(',', line_ending: :lf)
   match kind {
     :assignment => pending.write_header<Assignment>()

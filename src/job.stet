@@ -80,7 +80,7 @@ pub fn state(folder: JobFolder) -> State {
 
   // It's only called unfinished if its output was seen.
   claim if succeeds and result.stage is :unfinished {
-    JobFolder.has(_, JobFile.partial) returned true
+    io.Folder.exists(_, "matches.csv.partial") returned true
   }
 
   if not folder.has(:finished) {

@@ -128,7 +128,14 @@ pub unique type Output {
 // Opens the file to append after `kept`, which is empty for a new job. Whatever follows that part
 // was written after the last checkpoint, so it's cut off, and the join will write it again.
 pub fn open(folder: JobFolder, kept: Prefix, zone: TimeZone) -> Output {
-  claim never uses files except [files.read, io.Folder.open_to_write, io.File.resize]
+  claim never uses files except [
+    read_back,
+    Prefix.is_start_of,
+    JobFolder.follow,
+    io.Folder.open_to_write,
+    io.File.resize,
+  ]
+
   claim if succeeds { result.written == kept and result.appended.is_empty() }
   claim if succeeds { identical(result.zone, zone) }
 
@@ -167,6 +174,7 @@ pub fn open(folder: JobFolder, kept: Prefix, zone: TimeZone) -> Output {
 
 // Fails unless the file is exactly `whole`.
 pub fn verify(folder: JobFolder, file: JobFile, whole: Prefix) {
+  claim never uses files except [read_back, Prefix.fills]
   claim before read_back(_, opening) { opening == file }
   claim if succeeds { Prefix.fills(whole, _) returned true }
 

@@ -75,6 +75,7 @@ pub fn run(kind: Kind, files: [Path], out: Path, work: Path, allow_rename: fn())
     last write_draft returned (prepared, whole)
       and result == prepared
       and (rename_draft returned true or has_same_bytes(out, _) returned true)
+      and work_folder.remove returned _
       and (after work_folder.remove returned _ { Prefix.is_all_of(whole, out) returned true })
   }
 
@@ -215,6 +216,7 @@ fn fail_if_edited(files: [Path], at_start: [io.Stat]) {
 // Opens the draft, and fails unless it's exactly `whole`. The lock doesn't stop another program
 // from cutting or replacing it.
 fn read_back(work: io.Folder, whole: Prefix) -> io.File {
+  claim never uses files except [io.Folder.open, io.Folder.stat, io.File.stat, Prefix.fills]
   claim if succeeds { Prefix.fills(whole, _) returned true }
   claim before io.Folder.open(_, name) { name == draft.name }
 
@@ -233,6 +235,10 @@ fn rename_draft(work: io.Folder, out: Path) -> Bool {
   claim if succeeds and result { io.Folder.rename_new returned _ }
 
   file_details.with_parent(out, (parent, name) => {
+    claim before io.Folder.rename_new(_, _, to, _, into) {
+      to == name and into?.name == parent.name
+    }
+
     work.rename_new(draft.name, name, into: parent)
     true
   }) catch io.Error { reason: :exists, .. } {
