@@ -1,9 +1,9 @@
 # Notes
 
 ## Open questions
-- Should a job that's run again with another `--zone`, or without the one it had, be written afresh? The
-  ticket doesn't say. Going on would mix two zones in one file (rule 4), and a `matches.csv` is never
-  replaced, so it's refused, and the other zone needs a new job folder.
+- Should rule 16 also cover a job that's kept inside `OUT.preparing`, or one whose output is a hard link
+  to another job's `matches.csv.partial`? The owner left both as built: `prepare` clears that folder,
+  and `join` writes through the link. They're the rule's only known exceptions.
 
 ## Rules that must always hold
 1. Every position gets exactly one record, in the order of the positions file.
@@ -73,7 +73,7 @@
   messages still use the name that it was given.
 - A `matches.csv` that's already there is never replaced.
 - `matches.csv.partial` belongs to the job, so one with no checkpoint is overwritten. If it's a link to
-  another file in the folder, that file is.
+  another file in the folder, that file is, and so is one anywhere that it's a hard link to.
 - If a folder has a readable checkpoint, and neither `matches.csv` nor `matches.csv.partial`, both
   commands change nothing and exit with 3, until the file is put back.
 - `--save-every` never affects the output, and may differ between runs. While the join holds more than
@@ -91,7 +91,8 @@
 - NAME is case-sensitive, and old names such as `NZ` work. An unknown one exits with 2 before any file is
   looked at, so it outranks every other failure but a wrong option.
 - From its first checkpoint, a job keeps its zone, even once it's finished. A run in another zone changes
-  nothing and exits with 3. No `--zone` means UTC, as does a job from before there was the option.
+  nothing and exits with 3, so that zone needs a new folder. No `--zone` means UTC, as does a job from
+  before there was the option.
 - Two names for one zone count as the same, and one whose offset is always zero counts as UTC.
 - The zones' rules are built into the program. If a later build has other rules for a job's zone, it
   refuses that job in the same way. `status` still answers.
@@ -124,3 +125,4 @@
   it and whatever has taken its name.
 - OUT is read back last of all. If it's changed or moved before that, or is a link into the work
   folder, the run exits with 2. If it's still the file that this run renamed, it's removed.
+  README.md has the limits that this leaves on rules 11 and 14.

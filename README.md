@@ -78,12 +78,14 @@ collar,time,latitude,longitude,status,paddock,start,expiry
 - An OUT that's already there is never changed. To take in another day, prepare into a new name.
 - Work files go in the folder `OUT.preparing`, which is removed at the end. After a kill, OUT is absent
   or whole, and the same command clears that folder and starts over.
+- If another program damages a work file, there's no new OUT, and the exit code is 2. If it moves the
+  work folder, the run goes on there, and leaves that folder for you to remove.
 
 | Exit code | Meaning for `prepare` |
 |-|-|
 | 0 | OUT is written, or was already exactly this. Each file whose last line has no ending is warned of. |
 | 1 | There are bad lines. The first 20 are named, and all are counted. |
-| 2 | An option is wrong, a file can't be read or written, an input changed during this run or is OUT, or OUT is there with other contents. |
+| 2 | An option is wrong, a file can't be read or written, an input, a work file or OUT changed during this run, an input is OUT, or OUT is there with other contents. |
 | 4 | Another run is preparing OUT. |
 
 Ten million positions in 2,000 files (460 MB) took about 15 seconds and 30 MB of memory, and 30 million
@@ -141,6 +143,10 @@ three parts, the zone, and the assignments that can still apply. A resumed run c
 zone, and cuts off any output that came after the checkpoint. Both inputs and the whole output are read
 back and checked once more before the output is renamed.
 
+If a job's folder is renamed during a run, that run finishes in the renamed folder, unless an input moved
+with it, and a new job can take the old name. No option may be given twice: to join several files of one
+kind, `prepare` them first.
+
 | Exit code | Meaning for `join` and `status` |
 |-|-|
 | 0 | The job is finished, or `status` has answered. |
@@ -156,8 +162,16 @@ such a run took about 6% longer.
 ## What's proved, and what's tested
 The proofs are about records. They start at each record that the CSV reader gives, and stop at each
 one that's handed to the CSV writer, and at the calls that write, sync and rename files. They don't
-cover another program that changes those files, or moves their folder, during a run. Not every such
-change is noticed (REVIEWS.md), so leave a job's folder and `OUT.preparing` alone until the run ends.
+cover another program that changes those files during a run. Checksums catch that, with these limits:
+- If the draft is replaced in the instant between its last check and its rename, the other file becomes
+  OUT. `prepare` then exits with 2, and leaves that file for you to remove. A draft that's only edited
+  in that instant is removed, unless the run is killed first.
+- A change to OUT or to a job's output that comes during or after its last check may go unnoticed. A
+  later `status` finds one in `matches.csv`.
+- A run's folder is the one that had the name when the run opened it, just after starting. If the name
+  has passed to another job by then, this is just one more run of that job.
+- Two jobs that share a file by a hard link, as after `cp -l`, can still change it for each other.
+  And `prepare` clears `OUT.preparing` even if a stopped or finished job is in there.
 
 ### Joining
 Proved, for every input:
@@ -188,6 +202,7 @@ Proved, for every input:
 - The output is only named `matches.csv` after a save with both inputs at their ends, and after the
   checks of all three files have passed.
 - `status` only calls a job unfinished if it saw `matches.csv.partial`.
+- A join makes or opens one folder, once. It makes every other change through that, and none by a path.
 
 Only tested:
 - Reading and writing CSV, with its headers and coordinates, reading times, and what the commands print.
@@ -207,6 +222,9 @@ Only tested:
   900,000 assignments.
 - That `status` calls an output missing, or a folder no job, only when that's so. It's tried at each
   file operation of a join, after a kill or a power cut there, and while a job moves on under it.
+- That an open folder stays the same one when it's moved. That's tried before each file operation of
+  `join` and `status`, and test/moved.py does it to the built program.
+- That each option of each command is refused if it's given twice.
 - That the lock keeps a second run out, that changed or damaged files are noticed, how often progress
   is saved, and that a join comes to an end. Inputs are changed before each file operation of a run,
   and gain a record between runs.
@@ -225,15 +243,17 @@ Proved, for every input:
   left out or moved. Each record that's kept is handed to the CSV writer once. The counts of those
   written and those repeated are exact.
 - Records are compared by the collar's bytes, then the instant, and then their number in reading order.
-- OUT is only made by a rename that replaces nothing, after the draft's last record has been synced. A
-  run only succeeds after that rename, or after the comparison with an existing OUT has passed.
-- Apart from keeping the work folder, it only writes to files that it has just created. That folder
-  isn't cleared until every input has passed the check that it's somewhere else.
+- OUT is only made by a rename that replaces nothing, after the draft's last record has been synced, and
+  the draft has passed its check. A run only succeeds after that rename, or after the comparison with an
+  existing OUT has passed, and once OUT has passed its own check.
+- Apart from keeping the work folder, it only writes to files that it has just created, and only removes
+  an OUT after its own rename. That folder isn't cleared until every input has passed the check that it's
+  somewhere else.
 
 Checked on every run, before OUT gets its name: that the sorter gives its records in that order, that
 the records read equal those written, repeated and without a fix, the checksums of the sorter's files,
-and that every input is still the same file, with the same size, time and checksum. **The draft isn't
-read back.** If another program cuts or replaces it, OUT can lack records though `prepare` succeeds.
+and that every input is still the same file, with the same size, time and checksum. Then the draft is
+read back, and has to have the size and checksum of what was written. So does OUT, last of all.
 
 Only tested:
 - That every line is taken in, and which are blank, bad or without a fix. Drawn, damaged lines are
@@ -243,7 +263,9 @@ Only tested:
 - The whole command, against a plain version on drawn downloads: that `join` accepts OUT, and picks the
   paddock that the unsorted lines give. Also the comparison with an existing OUT, and what's printed.
 - What the disk holds after a kill, a power cut or a disk failure at each file operation. Before each of
-  them, too, an input is changed, OUT appears, or a second run starts. Three runs also race for the lock.
+  them, too, an input or a work file is changed, the work folder is moved, OUT appears, or a second run
+  starts. Three runs also race for the lock.
 - That work files stay in their folder, and that clearing it removes nothing else.
 - The built program: test/prepare.py kills it over 2,000 downloads, slow/prepare.sh does that with ten
-  million positions, and test/places.sh tries links and other folders. Memory was measured by hand.
+  million positions, test/moved.py damages its draft and moves its folder, and test/places.sh tries links
+  and other folders. Memory was measured by hand.
