@@ -1,16 +1,34 @@
 // Reads a file for `prepare`. Its records may be in any order, and a bad line doesn't stop the
 // reading.
 import csv
+import io
 import time { Timestamp }
 import ./input { BadLine, Input }
 import ./prefix { Prefix }
 import ./records { Assignment, Kind, Name, Named, Position, Row, flaw_in }
+import ./stamp { Stamp }
 
 // What a line holds, unless it's blank or a good header.
 pub type Line = row(Row) | no_fix | bad(BadLine)
 
-// A file that was read to its end.
-pub data Scanned { whole: Prefix, name_if_unended: Text? }
+// The last two are only known once the file has been read to its end.
+pub type Download {
+  stamp: Stamp,
+  scanned: Prefix? = none,
+  pub readonly name_if_unended: Text? = none,
+}
+
+// Notes how the file is now. It's only open while it's read, since there may be thousands.
+pub fn Download.new(path: Path) -> Download {
+  stat = io.stat(path) else fail io.error(path, :missing)
+  Download { stamp: Stamp { path, stat } }
+}
+
+pub fn Download.fail_if_edited(self) { @stamp.fail_if_edited() }
+
+pub fn Download.verify(self) {
+  @stamp.verify(@scanned else panic("a file with no bad line was read to its end"))
+}
 
 // What's left of a position when the GPS had no fix.
 data NoFix { collar: Name, time: Timestamp }
@@ -21,11 +39,11 @@ NoFix is Named {
   fn flaw_in_names(self) -> Text? { flaw_in("collar", @collar) }
 }
 
-// Passes on each line in turn. Returns none after a bad header, which ends the reading.
-pub fn read<E>(kind: Kind, path: Path, handle: fn(take Line) fails E) -> Scanned? {
+// Passes on each line in turn. A bad header ends the reading.
+pub fn Download.read<E>(edit self, kind: Kind, handle: fn(take Line) fails E) {
   match kind {
-    :assignment => read_as<Assignment, E>(path, judge_assignment, handle)
-    :position => read_as<Position, E>(path, judge_position, handle)
+    :assignment => @read_as<Assignment, E>(judge_assignment, handle)
+    :position => @read_as<Position, E>(judge_position, handle)
   }
 }
 
@@ -42,18 +60,19 @@ fn judge_position(file: Input<Position>) -> Line {
   :row(:position(input.decode_row<Position, Position>(file)))
 }
 
-fn read_as<T: csv.Csv + Named + Owned, E>(
-  path: Path,
+fn Download.read_as<T: csv.Csv + Named + Owned, E>(
+  edit self,
   judge: fn(Input<T>) -> Line fails BadLine,
   handle: fn(take Line) fails E,
-) -> Scanned? {
-  var file = input.open_download<T>(path) catch BadLine(bad) {
+) {
+  var file = input.open_download<T>(@stamp.path) catch BadLine(bad) {
     handle(:bad(bad))
-    return none
+    return
   }
 
   while next_line(edit file, judge) is some(line) { handle(line) }
-  Scanned { whole: file.scanned, name_if_unended: file.name_if_unended() }
+  @scanned = file.scanned
+  @name_if_unended = file.name_if_unended()
 }
 
 fn next_line<T: Named>(edit file: Input<T>, judge: fn(Input<T>) -> Line fails BadLine) -> Line? {

@@ -10,8 +10,8 @@ const good = "A,1970-01-01T00:01:00Z,-43.5,172.6\n"
 
 fn lines_in(contents: [u8], kind: Kind = :position) -> List<Line> {
   io.save("in", contents)
-  var lines = List<Line>()
-  _ = read(kind, "in", line => lines.push(line))
+  var download = Download("in"), lines = List<Line>()
+  download.read(kind, line => lines.push(line))
   lines
 }
 

@@ -5,6 +5,7 @@ import streams
 import system
 import ./prefix { Prefix }
 import ./records { Named }
+import ./stamp { Stamp }
 
 // Columns that aren't used may share a name. `check_header` checks the ones that are.
 const csv_options = csv.Options {
@@ -22,9 +23,8 @@ BadLine is Shown {
 pub data InputChanged { file: Text }
 
 pub unique type Input<T: Named> {
-  path: Path,
   file: io.File,
-  opened: io.Stat,
+  stamp: Stamp,
   lines: streams.LineReader,
   rows: csv.LineReader,
   pub readonly scanned: Prefix = Prefix {},
@@ -77,9 +77,8 @@ fn at_start<T: Named + Owned>(path: Path) -> Input<T> {
   if opened.kind is not :file { fail file.error(:not_file) }
 
   Input<T> {
-    path,
     file,
-    opened,
+    stamp: Stamp { path, stat: opened },
     lines: streams.LineReader.new(system.no_limit),
     rows: csv.named_line_reader_with(csv_options),
   }
@@ -234,18 +233,14 @@ fn Input.parse_download_line(edit self) -> Bool {
   false
 }
 
-// If the file was written to while it was open, what was read may be a mix of two versions. This
-// looks it up by name, since an editor may have put a new file in its place.
-pub fn Input.fail_if_edited(self) {
-  if io.stat(@path) != @opened { fail @file.error(:changed) }
-}
+pub fn Input.fail_if_edited(self) { @stamp.fail_if_edited() }
 
-// Fails unless the file has exactly what was read from it. That takes longer than `fail_if_edited`,
-// but it also notices an edit that kept the file's size and time.
 pub fn Input.verify(self) {
-  claim if succeeds { Prefix.is_all_of(@scanned, @path) returned true }
+  claim if succeeds {
+    Prefix.is_all_of_file_at(@scanned, @stamp.path) returned true
+  }
 
-  if not @scanned.is_all_of(@path) { fail @file.error(:changed) }
+  @stamp.verify(@scanned)
 }
 
 pub fn Input.fail_if_longer(self) {

@@ -174,11 +174,13 @@ pub fn open(folder: JobFolder, kept: Prefix, zone: TimeZone) -> Output {
 
 // Fails unless the file is exactly `whole`.
 pub fn verify(folder: JobFolder, file: JobFile, whole: Prefix) {
-  claim never uses files except [read_back, Prefix.fills]
+  claim never uses files except [read_back, Prefix.is_all_of]
   claim before read_back(_, opening) { opening == file }
-  claim if succeeds { Prefix.fills(whole, _) returned true }
+  claim if succeeds { Prefix.is_all_of(whole, _) returned true }
 
-  if not whole.fills(read_back(folder, file)) { fail OutputChanged { file: folder.name_of(file) } }
+  if not whole.is_all_of(read_back(folder, file)) {
+    fail OutputChanged { file: folder.name_of(file) }
+  }
 }
 
 fn read_back(folder: JobFolder, file: JobFile) -> io.File {

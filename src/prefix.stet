@@ -27,7 +27,7 @@ pub fn Prefix.is_start_of(self, file: io.File) -> Bool {
   found == self
 }
 
-pub fn Prefix.fills(self, file: io.File) -> Bool {
+pub fn Prefix.is_all_of(self, file: io.File) -> Bool {
   claim if succeeds and result {
     Prefix.is_start_of(self, _) returned true and any io.File.size returned size { size == @size }
   }
@@ -35,8 +35,8 @@ pub fn Prefix.fills(self, file: io.File) -> Bool {
   file.size() == @size and @is_start_of(file)
 }
 
-// A file that's missing has no prefix.
-pub fn Prefix.is_all_of(self, path: Path) -> Bool {
+// This is `is_all_of` for a file that isn't open yet, and is false if it's missing.
+pub fn Prefix.is_all_of_file_at(self, path: Path) -> Bool {
   claim before io.open(opening) { opening == path }
   claim if succeeds and result {
     Prefix.is_start_of(self, _) returned true

@@ -4,7 +4,7 @@
 // run that's stopped leaves nothing to resume, and the next one starts over.
 import file_details
 import io
-import ./download { Line }
+import ./download { Download, Line }
 import ./draft { Draft }
 import ./input { BadLine }
 import ./prefix { Prefix }
@@ -76,7 +76,9 @@ pub fn run(kind: Kind, files: [Path], out: Path, work: Path, allow_rename: fn())
       and result == prepared
       and (rename_draft returned true or has_same_bytes(out, _) returned true)
       and work_folder.remove returned _
-      and (after work_folder.remove returned _ { Prefix.is_all_of(whole, out) returned true })
+      and (after work_folder.remove returned _ {
+        Prefix.is_all_of_file_at(whole, out) returned true
+      })
   }
 
   for path in files {
@@ -105,7 +107,7 @@ pub fn run(kind: Kind, files: [Path], out: Path, work: Path, allow_rename: fn())
   })
 
   // The draft may have changed just as it was renamed, or `out` may be a link into the work folder.
-  if not whole.is_all_of(out) {
+  if not whole.is_all_of_file_at(out) {
     if renamed is some(file) { withdraw(file, out) }
     fail io.error(out, :changed)
   }
@@ -175,11 +177,11 @@ fn write_draft(kind: Kind, files: [Path], work: io.Folder) -> (Prepared, Prefix)
       and (after Draft.finish returned _ { fail_if_edited returned _ })
   }
 
-  at_start = files.map(path => io.stat(path) else fail io.error(path, :missing))
+  var downloads = files.map(path => Download(path))
   var intake = Intake { sorter: Sorter(work, Limits {}) }
-  scans = files.map(path => download.read(kind, path, line => intake.add(line)))
+  for edit file in downloads { file.read(kind, line => intake.add(line)) }
   if intake.bad.count > 0 {
-    fail_if_edited(files, at_start)  // A line may only look bad because it was read during an edit.
+    fail_if_edited(downloads)  // A line may only look bad because it was read during an edit.
     fail intake.bad
   }
 
@@ -190,39 +192,33 @@ fn write_draft(kind: Kind, files: [Path], work: io.Folder) -> (Prepared, Prefix)
   }
 
   // Reading them back also notices an edit that kept a file's size and time.
-  for i, path in files {
-    scan = scans[i] else panic("a file with no bad line was read to its end")
-    if not scan.whole.is_all_of(path) { fail io.error(path, :changed) }
-  }
-
-  fail_if_edited(files, at_start)
+  for file in downloads { file.verify() }
+  fail_if_edited(downloads)
   prepared = Prepared {
     read,
     written: out.written,
     repeated: out.repeated,
     without_fix,
-    unended_inputs: scans.filter_map(scan => scan?.name_if_unended),
+    unended_inputs: downloads.filter_map(file => file.name_if_unended),
   }
 
   (prepared, out.flushed)
 }
 
-fn fail_if_edited(files: [Path], at_start: [io.Stat]) {
-  for i, path in files {
-    if io.stat(path) != at_start[i] { fail io.error(path, :changed) }
-  }
+fn fail_if_edited(downloads: [Download]) {
+  for file in downloads { file.fail_if_edited() }
 }
 
 // Opens the draft, and fails unless it's exactly `whole`. The lock doesn't stop another program
 // from cutting or replacing it.
 fn read_back(work: io.Folder, whole: Prefix) -> io.File {
-  claim never uses files except [io.Folder.open, io.Folder.stat, io.File.stat, Prefix.fills]
-  claim if succeeds { Prefix.fills(whole, _) returned true }
+  claim never uses files except [io.Folder.open, io.Folder.stat, io.File.stat, Prefix.is_all_of]
+  claim if succeeds { Prefix.is_all_of(whole, _) returned true }
   claim before io.Folder.open(_, name) { name == draft.name }
 
   file = work.open(draft.name)
   opened = file.stat()
-  if not whole.fills(file) or work.stat(draft.name) != opened { fail file.error(:changed) }
+  if not whole.is_all_of(file) or work.stat(draft.name) != opened { fail file.error(:changed) }
   file
 }
 

@@ -250,7 +250,7 @@ test "a long output is compared to its end" with scenarios {
 
 // A drawn line, which is a position in one test and an assignment in the next.
 data Drawn { collar: Collar, minute: Minute, variant: Variant, is_in_summer_time: Bool }
-data Download { lines: Few<Drawn>, layout: Layout }
+data DrawnFile { lines: Few<Drawn>, layout: Layout }
 type Variant = Int where 0 <= it <= 3
 type Few<T> = List<T> where it.size <= 8
 
@@ -262,7 +262,7 @@ fn Drawn.time_cell(self) -> Text {
 }
 
 // Returns the files' names, and the warnings that they should give.
-fn write_downloads(downloads: [Download], header: Str, line: fn(Drawn) -> Text) -> (Text, Text) {
+fn write_downloads(downloads: [DrawnFile], header: Str, line: fn(Drawn) -> Text) -> (Text, Text) {
   var names = "", warnings = ""
   for i, file in downloads {
     name = "{9 - i}.csv"  // The command line's order counts, and not the names'.
@@ -281,7 +281,7 @@ fn Drawn.position(self) -> Position {
   Position { ..examples.position(@collar.id, @instant()), latitude: latitudes[@variant] }
 }
 
-test "positions match a plain version" (first: Download, rest: Few<Download>) with scenarios {
+test "positions match a plain version" (first: DrawnFile, rest: Few<DrawnFile>) with scenarios {
   downloads = [first] + rest
   lines = downloads.flat_map(file => file.lines)
   fixes = lines.filter(line => line.variant < 3).map(line => line.position())
@@ -308,8 +308,8 @@ fn Drawn.assignment(self) -> Assignment {
 }
 
 test "joining prepared assignments gives the paddock that the unsorted lines give" (
-  first: Download,
-  rest: Few<Download>,
+  first: DrawnFile,
+  rest: Few<DrawnFile>,
 ) with scenarios {
   downloads = [first] + rest
   unsorted = downloads.flat_map(file => file.lines).map(line => line.assignment())
