@@ -3,9 +3,9 @@
 import csv
 import io
 import time { Timestamp }
-import ./input { BadLine, Input }
 import ./prefix { Prefix }
 import ./records { Assignment, Kind, Name, Named, Position, Row, flaw_in }
+import ./row_reader { BadLine, RowReader }
 import ./stamp { Stamp }
 
 // What a line holds, unless it's blank or a good header.
@@ -47,38 +47,74 @@ pub fn Download.read<E>(edit self, kind: Kind, handle: fn(take Line) fails E) {
   }
 }
 
-fn judge_assignment(file: Input<Assignment>) -> Line {
-  :row(:assignment(input.decode_row<Assignment, Assignment>(file)))
-}
+fn judge_assignment(reader: RowReader) -> Line { :row(:assignment(reader.decode<Assignment>())) }
 
-fn judge_position(file: Input<Position>) -> Line {
-  if file.has_empty_cell("latitude") and file.has_empty_cell("longitude") {
-    _ = input.decode_row<NoFix, Position>(file)
+fn judge_position(reader: RowReader) -> Line {
+  if reader.has_empty_cell("latitude") and reader.has_empty_cell("longitude") {
+    _ = reader.decode<NoFix>()
     return :no_fix
   }
 
-  :row(:position(input.decode_row<Position, Position>(file)))
+  :row(:position(reader.decode<Position>()))
 }
 
 fn Download.read_as<T: csv.Csv + Named + Owned, E>(
   edit self,
-  judge: fn(Input<T>) -> Line fails BadLine,
+  judge: fn(RowReader) -> Line fails BadLine,
   handle: fn(take Line) fails E,
 ) {
-  var file = input.open_download<T>(@stamp.path) catch BadLine(bad) {
+  var reader = open_after_header<T>(@stamp.path) catch BadLine(bad) {
     handle(:bad(bad))
     return
   }
 
-  while next_line(edit file, judge) is some(line) { handle(line) }
-  @scanned = file.scanned
-  @name_if_unended = file.name_if_unended()
+  while next_line(edit reader, judge) is some(line) { handle(line) }
+  @scanned = reader.scanned
+  @name_if_unended = reader.name_if_unended()
 }
 
-fn next_line<T: Named>(edit file: Input<T>, judge: fn(Input<T>) -> Line fails BadLine) -> Line? {
+fn open_after_header<T: csv.Csv + Named + Owned>(path: Path) -> RowReader {
+  var reader = row_reader.open(path)
+  while not reader.has_header() and reader.read_line() { _ = parse_unless_commas(edit reader) }
+  reader.check_header<T>()
+  reader
+}
+
+fn next_line(edit reader: RowReader, judge: fn(RowReader) -> Line fails BadLine) -> Line? {
   {
-    if file.read_row() { judge(file) } else { none }
+    if read_row(edit reader) { judge(reader) } else { none }
   } catch BadLine(bad) {
     Line.bad(bad)
   }
+}
+
+// Moves to the next row, or returns false at the end of the file.
+fn read_row(edit reader: RowReader) -> Bool {
+  // Each line that's read is parsed, and no row or bad line is passed over.
+  claim before RowReader.read_line(_) {
+    RowReader.read_line.calls.size == parse_unless_commas.calls.size
+      and not parse_unless_commas returned true
+  }
+
+  claim if succeeds {
+    parse_unless_commas never failed
+      and if result {
+        last parse_unless_commas returned true
+      } else {
+        last RowReader.read_line returned false
+      }
+  }
+
+  while reader.read_line() {
+    if parse_unless_commas(edit reader) { return true }
+  }
+
+  false
+}
+
+// Returns false for the header or a blank line. In a download, a line of only commas is blank too.
+fn parse_unless_commas(edit reader: RowReader) -> Bool {
+  if not reader.line().all(byte => byte == ',') { return reader.parse_line() }
+  reader.ignore_line()
+  false
 }

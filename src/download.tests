@@ -1,6 +1,7 @@
 import io
 import system { FakeDisk }
 import ./examples { assignment, position }
+import ./input
 
 with Fs, Disk, FileInfo, FileControl = FakeDisk.new()
 

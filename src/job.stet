@@ -6,11 +6,11 @@
 import io
 import ./checkpoint { Checkpoint, Counts }
 import ./history { History }
-import ./input { BadLine }
 import ./job_folder { JobFile, JobFolder, leads_to }
 import ./local_time { TimeZone }
 import ./merge { Merge }
 import ./output
+import ./row_reader { BadLine }
 
 // How many input records to take between two checkpoints.
 pub type Interval = Int where it >= 1, "must be at least 1"

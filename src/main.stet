@@ -5,7 +5,7 @@ import io
 import settings
 import system
 import ./draft { Draft }
-import ./input { BadLine, InputChanged }
+import ./input { InputChanged }
 import ./job { Busy, CheckpointLost, InputIsOutput, OutputMissing, ZoneChanged }
 import ./job_folder
 import ./joiner { Joiner }
@@ -13,6 +13,7 @@ import ./local_time { UnknownZone }
 import ./output { Output, OutputChanged }
 import ./prepare { AlreadyThere, BadLines, InputInTheWay }
 import ./records { Kind, has_hidden_character, has_stray_space }
+import ./row_reader { BadLine }
 import ./work_folder { InUse }
 
 // The claims on job.run and prepare.run cover every change that the program makes to a file.

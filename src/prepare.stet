@@ -6,9 +6,9 @@ import file_details
 import io
 import ./download { Download, Line }
 import ./draft { Draft }
-import ./input { BadLine }
 import ./prefix { Prefix }
 import ./records { Kind }
+import ./row_reader { BadLine }
 import ./sorter { Limits, Sorter }
 import ./work_folder
 
