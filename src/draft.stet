@@ -1,6 +1,7 @@
 // Writes the sorted records as a file that `join` accepts, and leaves out repeated positions.
 import csv
 import io
+import ./csv_buffer { CsvBuffer }
 import ./prefix { Prefix }
 import ./records { Assignment, Kind, Position, Row }
 import ./repeats { without_repeats }
@@ -9,12 +10,9 @@ import ./runs { Entry }
 // The draft's name in the work folder.
 pub const name = "draft"
 
-const flush_bytes = 256 << 10
-
 pub unique type Draft {
   file: io.File,
-  pending: csv.Writer,
-  pub readonly flushed: Prefix = Prefix {},
+  buffer: CsvBuffer,
   previous: Entry? = none,
 
   // The coordinates of each position so far at the collar and instant of `previous`.
@@ -47,13 +45,12 @@ pub unique type Draft {
 pub fn create(work: io.Folder, kind: Kind) -> Draft {
   claim before io.Folder.create_new(_, created, _, _, _) { created == name }
 
-  var pending = csv.Writer.for_programs(',', line_ending: :lf)
-  match kind {
-    :assignment => pending.write_header<Assignment>()
-    :position => pending.write_header<Position>()
+  buffer = match kind {
+    :assignment => csv_buffer.following<Assignment>(Prefix {})
+    :position => csv_buffer.following<Position>(Prefix {})
   }
 
-  Draft { file: work.create_new(name, replacing: none), pending }
+  Draft { file: work.create_new(name, replacing: none), buffer }
 }
 
 pub fn Draft.add(edit self, take entry: Entry) {
@@ -73,42 +70,41 @@ pub fn Draft.add(edit self, take entry: Entry) {
   if entry.row is :position(position) and not @seen.add((position.latitude, position.longitude)) {
     @repeated += 1
   } else {
-    write_row(edit @pending, entry.row)
+    write_row(edit @buffer, entry.row)
     @written += 1
     @kept = proof_only(@kept + [entry.row])
   }
 
   @given = proof_only(@given + [entry.row])
   @previous = entry
-  if @pending.pending_bytes() >= flush_bytes { @flush() }
+  if @buffer.is_full() { @flush() }
 }
 
-fn write_row(edit writer: csv.Writer, row: Row) {
+fn write_row(edit buffer: CsvBuffer, row: Row) {
   claim csv.Writer.write_record.calls.size == 1
   claim before csv.Writer.write_record<Assignment>(_, record) { row == :assignment(record) }
   claim before csv.Writer.write_record<Position>(_, record) { row == :position(record) }
 
   match row {
-    :assignment(assignment) => writer.write_record(assignment)
-    :position(position) => writer.write_record(position)
-  } catch e {
-    panic("a record fits its header: {e}")
+    :assignment(assignment) => buffer.add(assignment)
+    :position(position) => buffer.add(position)
   }
 }
 
+// All that has been written to the file.
+pub fn Draft.flushed(self) -> Prefix { @buffer.drained }
+
 fn Draft.flush(edit self) {
   // All the waiting text is added to the file, once, and is counted.
-  claim before io.File.add(_, text) { text == (old self).pending.pending_text() }
+  claim before io.File.add(_, text) { text == (old self).buffer.waiting() }
   claim if succeeds {
     io.File.add.calls.size == 1
       and io.File.add returned _
-      and @flushed.extends(old @flushed, (old self).pending.pending_text())
-      and @pending.pending_text() == ""
+      and @flushed().extends((old self).flushed(), (old self).buffer.waiting())
+      and @buffer.waiting() == ""
   }
 
-  text = @pending.take_text()
-  @file.add(text)
-  @flushed.extend(text)
+  @file.add(@buffer.drain())
 }
 
 // Makes the whole file durable.

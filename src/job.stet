@@ -255,7 +255,7 @@ pub fn run(
 
   // The lock doesn't stop another program from writing to these files while the join runs.
   merging.verify_inputs()
-  output.verify(folder, :partial, out.written)
+  output.verify(folder, :partial, out.flushed())
   folder.opened.rename_new(JobFile.partial.file_name, JobFile.finished.file_name)
   Finished { counts: merging.counts, unended_inputs: merging.unended_inputs() }
 }

@@ -2,12 +2,11 @@
 import csv
 import io
 import time { Timestamp }
+import ./csv_buffer { CsvBuffer }
 import ./job_folder { JobFile, JobFolder, leads_to }
 import ./local_time { TimeZone, names }
 import ./prefix { Prefix }
 import ./records { Assignment, Position }
-
-const flush_bytes = 256 << 10
 
 pub type Status = assigned | unassigned
 
@@ -115,8 +114,7 @@ pub data OutputChanged { file: Text }
 
 pub unique type Output {
   file: io.File,
-  pending: csv.Writer,
-  pub readonly written: Prefix,
+  buffer: CsvBuffer,
   pub readonly zone: TimeZone,
 
   // Every record that this run has given to the CSV writer.
@@ -136,7 +134,7 @@ pub fn open(folder: JobFolder, kept: Prefix, zone: TimeZone) -> Output {
     io.File.resize,
   ]
 
-  claim if succeeds { result.written == kept and result.appended.is_empty() }
+  claim if succeeds { result.flushed() == kept and result.appended.is_empty() }
   claim if succeeds { identical(result.zone, zone) }
 
   // The file is cut to exactly that part, and isn't touched until that part has passed its check.
@@ -158,18 +156,13 @@ pub fn open(folder: JobFolder, kept: Prefix, zone: TimeZone) -> Output {
     csv.Writer.write_header.calls.size == if kept.size == 0 { 1 } else { 0 }
   }
 
-  is_new = kept.size == 0
-  if not is_new and not kept.is_start_of(read_back(folder, :partial)) {
+  if kept.size > 0 and not kept.is_start_of(read_back(folder, :partial)) {
     fail OutputChanged { file: folder.name_of(:partial) }
   }
 
   file = folder.opened.open_to_write(folder.follow(:partial))
   file.resize(kept.size)
-
-  var pending = csv.Writer.for_programs(',', line_ending: :lf)
-  if is_new { pending.write_header<Line>() } else { pending.use_header(csv.column_names<Line>()) }
-
-  Output { file, pending, written: kept, zone }
+  Output { file, buffer: csv_buffer.following<Line>(kept), zone }
 }
 
 // Fails unless the file is exactly `whole`.
@@ -206,38 +199,40 @@ pub fn Output.append(edit self, position: Position, found: Assignment?) {
     and line.writes(record, @zone)
 
   record = record_of(position, found)
-  @pending.write_record(line_of(record, @zone)) catch e { panic("a record fits its header: {e}") }
+  @buffer.add(line_of(record, @zone))
   @appended = proof_only(@appended + [record])
-  if @pending.pending_bytes() >= flush_bytes { @flush() }
+  if @buffer.is_full() { @flush() }
 }
+
+// All that has been written to the file.
+pub fn Output.flushed(self) -> Prefix { @buffer.drained }
 
 fn Output.flush(edit self) {
   // All the waiting text goes straight after what was written, once, and is counted.
   claim before io.File.write_at(_, at, text) {
-    at == (old self).written.size and text == (old self).pending.pending_text()
+    at == (old self).flushed().size and text == (old self).buffer.waiting()
   }
 
   claim if succeeds {
     io.File.write_at.calls.size == 1
       and io.File.write_at returned _
-      and @written.extends(old @written, (old self).pending.pending_text())
-      and @pending.pending_text() == ""
+      and @flushed().extends((old self).flushed(), (old self).buffer.waiting())
+      and @buffer.waiting() == ""
   }
 
-  text = @pending.take_text()
-  @file.write_at(@written.size, text)
-  @written.extend(text)
+  end = @flushed().size
+  @file.write_at(end, @buffer.drain())
 }
 
 // Makes every record so far durable, and returns the part of the file that they fill.
 pub fn Output.sync(edit self) -> Prefix {
   claim if succeeds {
-    Output.flush returned _ and io.File.sync returned _ and result == @written
+    Output.flush returned _ and io.File.sync returned _ and result == @flushed()
   }
 
   claim before io.File.write_at(_, _, _) { not io.File.sync called }
 
   @flush()
   @file.sync()
-  @written
+  @flushed()
 }

@@ -202,7 +202,7 @@ fn write_draft(kind: Kind, files: [Path], work: io.Folder) -> (Prepared, Prefix)
     unended_inputs: downloads.filter_map(file => file.name_if_unended),
   }
 
-  (prepared, out.flushed)
+  (prepared, out.flushed())
 }
 
 fn fail_if_edited(downloads: [Download]) {
