@@ -6,12 +6,13 @@ import settings
 import system
 import ./draft { Draft }
 import ./input { InputChanged }
+import ./intake { BadLines }
 import ./job { Busy, CheckpointLost, InputIsOutput, OutputMissing, ZoneChanged }
 import ./job_folder
 import ./joiner { Joiner }
 import ./local_time { UnknownZone }
 import ./output { Output, OutputChanged }
-import ./prepare { AlreadyThere, BadLines, InputInTheWay }
+import ./prepare { AlreadyThere, InputInTheWay }
 import ./records { Kind, has_hidden_character, has_stray_space }
 import ./row_reader { BadLine }
 import ./work_folder { InUse }
@@ -118,7 +119,7 @@ fn run_prepare(kind: Kind, files: [cli.File], out: Path) {
   })
 
   warn_of_unended(done.unended_inputs)
-  Console.print("prepared: {done.summary(kind)}")
+  Console.print("prepared: {done.tally.summary(kind)}")
 }
 
 // `settings.load` only trusts what's read from the command line inside it.

@@ -4,18 +4,13 @@
 // run that's stopped leaves nothing to resume, and the next one starts over.
 import file_details
 import io
-import ./download { Download, Line }
+import ./download { Download }
 import ./draft { Draft }
+import ./intake { Intake, Tally }
 import ./prefix { Prefix }
 import ./records { Kind }
-import ./row_reader { BadLine }
-import ./sorter { Limits, Sorter }
+import ./sorter { Sorter }
 import ./work_folder
-
-const named_bad_lines = 20
-
-// `first` has those that are named, and `count` counts all of them.
-pub data BadLines { first: List<BadLine> = [], count: Size = 0 }
 
 // The output is there, with other contents.
 pub data AlreadyThere { file: Text }
@@ -23,20 +18,8 @@ pub data AlreadyThere { file: Text }
 // An input is the output, or is in the work folder.
 pub data InputInTheWay { file: Text, place: Text }
 
-pub data Prepared {
-  read: Size,
-  written: Size,
-  repeated: Size,
-  without_fix: Size,
-  unended_inputs: List<Text>,
-}
-
-pub fn Prepared.summary(self, kind: Kind) -> Text {
-  "{@read} read, {@written} written" + match kind {
-    :assignment => ""
-    :position => ", {@repeated} repeated, {@without_fix} without a fix"
-  }
-}
+// An input whose last line has no ending is valid CSV, but it may have been cut short.
+pub data Prepared { tally: Tally, unended_inputs: List<Text> }
 
 // `allow_rename` is called once the inputs have been read for the last time, if `out` is new.
 pub fn run(kind: Kind, files: [Path], out: Path, work: Path, allow_rename: fn()) -> Prepared {
@@ -59,11 +42,18 @@ pub fn run(kind: Kind, files: [Path], out: Path, work: Path, allow_rename: fn())
     folder == work and every path in files { io.is_within(path, work) returned false }
   }
 
+  // The draft is synced after its last record, and then every input is read back.
+  claim before read_back(_, _) {
+    Draft.finish returned _
+      and (after Draft.add returned _ { Draft.finish returned _ })
+      and (after Draft.finish returned _ { verify_inputs returned _ })
+  }
+
   // `out` is only made by renaming a whole draft, which has been read back since it was finished.
   claim before rename_draft(_, to) {
     to == out
-      and last write_draft returned (_, whole)
-      and after write_draft returned _ { read_back(_, whole) returned _ }
+      and last Intake.write_draft returned drafted
+      and after verify_inputs returned _ { read_back(_, drafted.whole) returned _ }
   }
 
   // An `out` that was already there is never removed.
@@ -72,12 +62,13 @@ pub fn run(kind: Kind, files: [Path], out: Path, work: Path, allow_rename: fn())
   // It only succeeds if `out` is that draft, or has the same bytes. And once the work folder has
   // gone, `out` is read back and has exactly what was written.
   claim if succeeds {
-    last write_draft returned (prepared, whole)
-      and result == prepared
+    last Intake.write_draft returned drafted
+      and last unended_inputs returned unended
+      and result == Prepared { tally: drafted.tally, unended_inputs: unended }
       and (rename_draft returned true or has_same_bytes(out, _) returned true)
       and work_folder.remove returned _
       and (after work_folder.remove returned _ {
-        Prefix.is_all_of_file_at(whole, out) returned true
+        Prefix.is_all_of_file_at(drafted.whole, out) returned true
       })
   }
 
@@ -93,17 +84,19 @@ pub fn run(kind: Kind, files: [Path], out: Path, work: Path, allow_rename: fn())
 
   var renamed: io.File? = none
   (prepared, whole) = work_folder.borrow(work, folder => {
-    (counted, flushed) = write_draft(kind, files, folder)
-    drafted = read_back(folder, flushed)
+    var downloads = files.map(path => Download(path))
+    drafted = read_all(edit downloads, kind, folder).write_draft(kind, folder)
+    verify_inputs(downloads)
+    file = read_back(folder, drafted.whole)
     is_new = not io.exists(out)
     if is_new { allow_rename() }
     if is_new and rename_draft(folder, out) {
-      renamed = drafted
-    } else if not has_same_bytes(out, drafted) {
+      renamed = file
+    } else if not has_same_bytes(out, file) {
       fail AlreadyThere { file: out.display() }
     }
 
-    (counted, flushed)
+    (Prepared { tally: drafted.tally, unended_inputs: unended_inputs(downloads) }, drafted.whole)
   })
 
   // The draft may have changed just as it was renamed, or `out` may be a link into the work folder.
@@ -115,98 +108,34 @@ pub fn run(kind: Kind, files: [Path], out: Path, work: Path, allow_rename: fn())
   prepared
 }
 
-// What has become of the lines so far.
-unique type Intake {
-  sorter: Sorter,
-  read: Size = 0,
-  without_fix: Size = 0,
-  bad: BadLines = BadLines {},
-  lines: ProofOnly<List<Line>> = proof_only([]),
-}
-  claim @read == @lines.count(line => line is not :bad(_))
-  claim @without_fix == @lines.count(line => line is :no_fix)
-  claim @bad.count == @lines.count(line => line is :bad(_))
-  claim @bad.first.size == min(@bad.count, 20)
+// Fails if any line is bad, but only once it has read them all.
+fn read_all(edit downloads: [Download], kind: Kind, work: io.Folder) -> Intake {
+  claim if succeeds { result.bad.count == 0 }
 
-fn Intake.add(edit self, take line: Line) {
-  claim @lines == old @lines + [old line]
-
-  // Until a line is bad, each record goes to the sorter, once.
-  claim before Sorter.add(_, row) { old line == :row(row) }
-  claim Sorter.add.calls.size == Int(old line is :row(_) and old @bad.count == 0)
-
-  @lines = proof_only(@lines + [line])
-  match take line {
-    :row(row) => {
-      @read += 1
-
-      // After a bad line there will be no output, so there's no need to sort.
-      if @bad.count == 0 { @sorter.add(row) }
-    }
-    :no_fix => {
-      @read += 1
-      @without_fix += 1
-    }
-    :bad(bad) => {
-      @bad.count += 1
-      if @bad.first.size < named_bad_lines { @bad.first.push(bad) }
-    }
-  }
-}
-
-fn Intake.into_draft(take self, kind: Kind, work: io.Folder) -> Draft {
-  proved require @lines.count(line => line is :bad(_)) == 0
-
-  var out = draft.create(work, kind)
-  (take @sorter).finish(entry => out.add(entry))
-  out.finish(work)
-  out
-}
-
-// Succeeds only if the draft was written whole and synced, and is what the files give as they are
-// now. The Prefix is all that was written to it.
-fn write_draft(kind: Kind, files: [Path], work: io.Folder) -> (Prepared, Prefix) {
-  claim if succeeds {
-    result.0.read == result.0.written + result.0.repeated + result.0.without_fix
-  }
-
-  // The draft is synced after its last record, and then every input is read back.
-  claim if succeeds {
-    Draft.finish returned _
-      and (after Draft.add returned _ { Draft.finish returned _ })
-      and (after Draft.finish returned _ { fail_if_edited returned _ })
-  }
-
-  var downloads = files.map(path => Download(path))
-  var intake = Intake { sorter: Sorter(work, Limits {}) }
-  for edit file in downloads { file.read(kind, line => intake.add(line)) }
-  if intake.bad.count > 0 {
+  var records = Intake(work)
+  for edit file in downloads { file.read(kind, line => records.add(line)) }
+  if records.bad.count > 0 {
     fail_if_edited(downloads)  // A line may only look bad because it was read during an edit.
-    fail intake.bad
+    fail records.bad
   }
 
-  (read, without_fix) = (intake.read, intake.without_fix)
-  out = intake.into_draft(kind, work)
-  if read != out.written + out.repeated + without_fix {
-    panic("the sorter gives back every record")
-  }
+  records
+}
 
-  // Reading them back also notices an edit that kept a file's size and time.
+// Fails unless every input is still the same file, and has exactly what was read from it.
+fn verify_inputs(downloads: [Download]) {
+  claim if succeeds { fail_if_edited returned _ }
+
   for file in downloads { file.verify() }
   fail_if_edited(downloads)
-  prepared = Prepared {
-    read,
-    written: out.written,
-    repeated: out.repeated,
-    without_fix,
-    unended_inputs: downloads.filter_map(file => file.name_if_unended),
-  }
-
-  (prepared, out.flushed())
 }
 
 fn fail_if_edited(downloads: [Download]) {
   for file in downloads { file.fail_if_edited() }
+}
+
+fn unended_inputs(downloads: [Download]) -> List<Text> {
+  downloads.filter_map(file => file.name_if_unended)
 }
 
 // Opens the draft, and fails unless it's exactly `whole`. The lock doesn't stop another program
