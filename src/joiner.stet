@@ -119,6 +119,11 @@ pub fn Joiner.locate(edit self, position: Position) -> Assignment? {
     if succeeds { @has_passed(key) == key.is_before(position.key()) }
   }
 
+  claim if succeeds { @has_located(position) }
+  claim every earlier: Position {
+    if (old self).has_located(earlier) { @has_located(earlier) }
+  }
+
   claim every past: History {
     if succeeds and (old self).stands_for(past.assignments) {
       result == right_match(past.assignments, position.collar, position.time)

@@ -12,7 +12,8 @@ import ./job_folder
 import ./joiner { Joiner }
 import ./local_time { UnknownZone }
 import ./output { Output, OutputChanged }
-import ./prepare { AlreadyThere, InputInTheWay }
+import ./placement { AlreadyThere }
+import ./prepare { InputInTheWay }
 import ./records { Kind, has_hidden_character, has_stray_space }
 import ./row_reader { BadLine }
 import ./work_folder { InUse }

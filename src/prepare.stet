@@ -2,18 +2,15 @@
 //
 // It's drafted in the work folder, and a rename gives it its name once it's whole and synced. So a
 // run that's stopped leaves nothing to resume, and the next one starts over.
-import file_details
 import io
 import ./download { Download }
 import ./draft { Draft }
 import ./intake { Intake, Tally }
+import ./placement { Placement }
 import ./prefix { Prefix }
 import ./records { Kind }
 import ./sorter { Sorter }
 import ./work_folder
-
-// The output is there, with other contents.
-pub data AlreadyThere { file: Text }
 
 // An input is the output, or is in the work folder.
 pub data InputInTheWay { file: Text, place: Text }
@@ -33,8 +30,8 @@ pub fn run(kind: Kind, files: [Path], out: Path, work: Path, allow_rename: fn())
     io.File.sync,
     io.File.close,
     Sorter.remove_oldest,
-    rename_draft,
-    withdraw,
+    placement.rename_draft,
+    Placement.confirm,
   ]
 
   // The work folder isn't cleared until every input is known to be somewhere else.
@@ -43,21 +40,30 @@ pub fn run(kind: Kind, files: [Path], out: Path, work: Path, allow_rename: fn())
   }
 
   // The draft is synced after its last record, and then every input is read back.
-  claim before read_back(_, _) {
+  claim before placement.place(_, _, _, _) {
     Draft.finish returned _
       and (after Draft.add returned _ { Draft.finish returned _ })
       and (after Draft.finish returned _ { verify_inputs returned _ })
   }
 
-  // `out` is only made by renaming a whole draft, which has been read back since it was finished.
-  claim before rename_draft(_, to) {
-    to == out
-      and last Intake.write_draft returned drafted
-      and after verify_inputs returned _ { read_back(_, drafted.whole) returned _ }
+  // `out` is only made by renaming a whole draft, which has been read back since those checks.
+  claim before placement.rename_draft(_, to) {
+    to == out and last Intake.write_draft returned drafted and after verify_inputs returned _ {
+      placement.open_verified_draft(_, drafted.whole) returned _
+    }
   }
 
-  // An `out` that was already there is never removed.
-  claim before withdraw(_, path) { path == out and rename_draft returned true }
+  // An `out` that was already there is compared with that draft, and is never removed.
+  claim before placement.has_same_bytes(_, expected) {
+    last Intake.write_draft returned drafted
+      and any placement.open_verified_draft(_, whole) returned verified {
+        whole == drafted.whole and expected.name == verified.name
+      }
+  }
+
+  claim before Placement.confirm(placed) {
+    placed.out == out and (placed.origin is :already_there or placement.rename_draft returned true)
+  }
 
   // It only succeeds if `out` is that draft, or has the same bytes. And once the work folder has
   // gone, `out` is read back and has exactly what was written.
@@ -65,7 +71,7 @@ pub fn run(kind: Kind, files: [Path], out: Path, work: Path, allow_rename: fn())
     last Intake.write_draft returned drafted
       and last unended_inputs returned unended
       and result == Prepared { tally: drafted.tally, unended_inputs: unended }
-      and (rename_draft returned true or has_same_bytes(out, _) returned true)
+      and (placement.rename_draft returned true or placement.has_same_bytes(out, _) returned true)
       and work_folder.remove returned _
       and (after work_folder.remove returned _ {
         Prefix.is_all_of_file_at(drafted.whole, out) returned true
@@ -82,29 +88,17 @@ pub fn run(kind: Kind, files: [Path], out: Path, work: Path, allow_rename: fn())
     }
   }
 
-  var renamed: io.File? = none
-  (prepared, whole) = work_folder.borrow(work, folder => {
+  (prepared, placed) = work_folder.borrow(work, folder => {
     var downloads = files.map(path => Download(path))
     drafted = read_all(edit downloads, kind, folder).write_draft(kind, folder)
     verify_inputs(downloads)
-    file = read_back(folder, drafted.whole)
-    is_new = not io.exists(out)
-    if is_new { allow_rename() }
-    if is_new and rename_draft(folder, out) {
-      renamed = file
-    } else if not has_same_bytes(out, file) {
-      fail AlreadyThere { file: out.display() }
-    }
-
-    (Prepared { tally: drafted.tally, unended_inputs: unended_inputs(downloads) }, drafted.whole)
+    (
+      Prepared { tally: drafted.tally, unended_inputs: unended_inputs(downloads) },
+      placement.place(folder, drafted.whole, out, allow_rename),
+    )
   })
 
-  // The draft may have changed just as it was renamed, or `out` may be a link into the work folder.
-  if not whole.is_all_of_file_at(out) {
-    if renamed is some(file) { withdraw(file, out) }
-    fail io.error(out, :changed)
-  }
-
+  placed.confirm()
   prepared
 }
 
@@ -136,56 +130,4 @@ fn fail_if_edited(downloads: [Download]) {
 
 fn unended_inputs(downloads: [Download]) -> List<Text> {
   downloads.filter_map(file => file.name_if_unended)
-}
-
-// Opens the draft, and fails unless it's exactly `whole`. The lock doesn't stop another program
-// from cutting or replacing it.
-fn read_back(work: io.Folder, whole: Prefix) -> io.File {
-  claim never uses files except [io.Folder.open, io.Folder.stat, io.File.stat, Prefix.is_all_of]
-  claim if succeeds { Prefix.is_all_of(whole, _) returned true }
-  claim before io.Folder.open(_, name) { name == draft.name }
-
-  file = work.open(draft.name)
-  opened = file.stat()
-  if not whole.is_all_of(file) or work.stat(draft.name) != opened { fail file.error(:changed) }
-  file
-}
-
-// Returns false if `out` is already there.
-fn rename_draft(work: io.Folder, out: Path) -> Bool {
-  // The rename is durable, and replaces nothing.
-  claim never uses files except [files.read, file_details.with_parent, io.Folder.rename_new]
-  claim before file_details.with_parent(path, _) { path == out }
-  claim before io.Folder.rename_new(_, from, _, is_durable, _) { from == draft.name and is_durable }
-  claim if succeeds and result { io.Folder.rename_new returned _ }
-
-  file_details.with_parent(out, (parent, name) => {
-    claim before io.Folder.rename_new(_, _, to, _, into) {
-      to == name and into?.name == parent.name
-    }
-
-    work.rename_new(draft.name, name, into: parent)
-    true
-  }) catch io.Error { reason: :exists, .. } {
-    false
-  }
-}
-
-// Removes `out`, unless another file has taken the place of the one that this run renamed.
-fn withdraw(renamed: io.File, out: Path) {
-  if io.stat_no_follow(out) is some(named) and named.is_same_file(renamed.stat()) { io.remove(out) }
-}
-
-fn has_same_bytes(out: Path, expected: io.File) -> Bool {
-  found = io.stat(out) else return false
-  if found.kind is not :file or found.size != expected.size() { return false }
-
-  file = io.open(out)
-  var at = 0, is_same = true
-  expected.read_with(chunk => {
-    is_same = is_same and file.read_exact(at, chunk.size) is some(bytes) and bytes == chunk
-    at += chunk.size
-  })
-
-  is_same
 }
