@@ -1,5 +1,5 @@
 #!/bin/sh
-# Runs test/prepare.py on ten million positions, which make more runs than are merged at once.
+# Runs test/prepare.py on ten million positions, which make more sorted files than are merged at once.
 # Set PROGRAM to the built program's whole path. It needs about 2 GB of temporary space.
 set -eu
 

@@ -5,7 +5,7 @@ import ./csv_buffer { CsvBuffer }
 import ./prefix { Prefix }
 import ./records { Assignment, Kind, Position, Row }
 import ./repeats { without_repeats }
-import ./runs { Entry }
+import ./sorted_file { Entry }
 
 // The draft's name in the work folder.
 pub const name = "draft"

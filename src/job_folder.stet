@@ -27,8 +27,9 @@ pub fn JobFolder.has(self, file: JobFile) -> Bool { @opened.exists(file.file_nam
 // For a message.
 pub fn JobFolder.name_of(self, file: JobFile) -> Text { file.path_in(@path).display() }
 
-// Returns the name to read or write the file by. An open folder follows no link, so if the file is
-// one, that's the name in this folder that it leads to.
+// Returns the name to read or write the file by. A user may have made a job's file a symbolic link
+// to another in its folder, and that job has to work. But an open folder follows no link, so this
+// finds the name that it leads to. A link that leaves the folder is denied.
 pub fn JobFolder.follow(self, file: JobFile) -> Text {
   claim if succeeds and result != file.file_name {
     any io.Folder.stat(_, name) returned found { name == file.file_name and found?.kind == :link }

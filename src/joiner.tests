@@ -54,7 +54,7 @@ test "a record that comes too late is refused" {
   expect joiner.add(assignment("B", 5, 9, "North")) fails OutOfOrder { .. }
 }
 
-test "a long run of assignments isn't kept in memory" {
+test "a long series of assignments isn't kept in memory" {
   var joiner = Joiner.new()
   for start in 0..1000 { joiner.add(assignment("A", start, start + 5, "North")) }
   expect joiner.held.size == 1

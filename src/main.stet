@@ -1,4 +1,4 @@
-// The collars command, which drives the engine in job.stet.
+// The collars command. It leaves `join` and `status` to job.stet, and `prepare` to prepare.stet.
 import cli
 import csv
 import io
@@ -109,10 +109,14 @@ fn run(command: Command) {
   }
 }
 
-// The limits can't list a name beside OUT, so this adds two places to their `config`, and `join`
-// and `status` reach no more than their job. The rename needs OUT's folder. That's added last,
-// since an input in it then can't be read through a link that leads elsewhere. If either can't be
-// added, the run fails when it's denied that place.
+// The program can only reach the places that package.stet lists. `prepare` needs two that can't be
+// written there, since they're worked out from `--into`: OUT.preparing, and OUT's folder for the
+// rename. So the list has the word `config`, which stands for any path that `Path.read` has made
+// inside `settings.load`. The two calls here load no settings, and are only made to allow those
+// places. `join` and `status` never make them, so they reach no more than their job.
+//
+// OUT's folder is allowed last, since an input in it then can't be read through a link that leads
+// elsewhere. If either call finds no path, the run fails later, when it's denied that place.
 fn run_prepare(kind: Kind, files: [cli.File], out: Path) {
   _ = settings.load(() => Path.read("{(try given_into()).text()}.preparing"))
   done = prepare.run(kind, files.map(file => file.path()), out, "{out}.preparing", () => {
@@ -123,7 +127,8 @@ fn run_prepare(kind: Kind, files: [cli.File], out: Path) {
   Console.print("prepared: {done.tally.summary(kind)}")
 }
 
-// `settings.load` only trusts what's read from the command line inside it.
+// Reads `--into` from the command line again, since the closure of `settings.load` can't capture a
+// variable.
 fn given_into() -> cli.File? {
   given = cli.given<Options>() catch _ { return none }
   :prepare(:positions(_, options) | :assignments(_, options)) = given.command else return none

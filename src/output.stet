@@ -51,7 +51,7 @@ fn record_of(position: Position, found: Assignment?) -> Record {
 }
 
 // A record as it's written, with its times in the output's zone.
-pub data Line {
+pub data ZonedRecord {
   collar: Str,
   time: Text,
   latitude: Str,
@@ -62,9 +62,9 @@ pub data Line {
   expiry: Text?,
 }
 
-Line is csv.Csv
+ZonedRecord is csv.Csv
 
-pub spec fn Line.writes(self, record: Record, zone: TimeZone) -> Bool {
+pub spec fn ZonedRecord.writes(self, record: Record, zone: TimeZone) -> Bool {
   @collar == record.collar
     and zone.shows(@time, record.time)
     and @latitude == record.latitude
@@ -81,23 +81,28 @@ spec fn shows_if_any(zone: TimeZone, cell: Text?, instant: Timestamp?) -> Bool {
 }
 
 // Whatever the zone, each time that's written is the instant that the input gave.
-pub proof fn no_time_is_moved(line: Line, record: Record, zone: TimeZone) {
-  require line.writes(record, zone)
+pub proof fn no_time_is_moved(zoned: ZonedRecord, record: Record, zone: TimeZone) {
+  require zoned.writes(record, zone)
 
-  claim names(line.time, record.time)
-  claim if record.start is some(start) { line.start is some(text) and names(text, start) }
-  claim if record.expiry is some(expiry) { line.expiry is some(text) and names(text, expiry) }
+  claim names(zoned.time, record.time)
+  claim if record.start is some(start) { zoned.start is some(text) and names(text, start) }
+  claim if record.expiry is some(expiry) { zoned.expiry is some(text) and names(text, expiry) }
 }
 
 // So a resumed job writes the same lines, as long as it keeps its zone.
-pub proof fn a_record_has_one_line(first: Line, second: Line, record: Record, zone: TimeZone) {
+pub proof fn a_record_is_written_one_way(
+  first: ZonedRecord,
+  second: ZonedRecord,
+  record: Record,
+  zone: TimeZone,
+) {
   require first.writes(record, zone) and second.writes(record, zone)
 
   claim first == second
 }
 
-fn line_of(record: Record, zone: TimeZone) -> Line {
-  Line {
+fn in_zone(record: Record, zone: TimeZone) -> ZonedRecord {
+  ZonedRecord {
     collar: record.collar,
     time: zone.format(record.time),
     latitude: record.latitude,
@@ -127,7 +132,7 @@ pub unique type Output {
 // was written after the last checkpoint, so it's cut off, and the join will write it again.
 pub fn open(folder: JobFolder, kept: Prefix, zone: TimeZone) -> Output {
   claim never uses files except [
-    read_back,
+    open_to_check,
     Prefix.is_start_of,
     JobFolder.follow,
     io.Folder.open_to_write,
@@ -146,7 +151,7 @@ pub fn open(folder: JobFolder, kept: Prefix, zone: TimeZone) -> Output {
   }
 
   claim before io.File.resize(_, size) { size == kept.size }
-  claim before read_back(_, file) { file is :partial }
+  claim before open_to_check(_, file) { file is :partial }
   claim before io.Folder.open_to_write(_, name, _, _, _) {
     leads_to(:partial, name) and (kept.size == 0 or Prefix.is_start_of(kept, _) returned true)
   }
@@ -156,27 +161,27 @@ pub fn open(folder: JobFolder, kept: Prefix, zone: TimeZone) -> Output {
     csv.Writer.write_header.calls.size == if kept.size == 0 { 1 } else { 0 }
   }
 
-  if kept.size > 0 and not kept.is_start_of(read_back(folder, :partial)) {
+  if kept.size > 0 and not kept.is_start_of(open_to_check(folder, :partial)) {
     fail OutputChanged { file: folder.name_of(:partial) }
   }
 
   file = folder.opened.open_to_write(folder.follow(:partial))
   file.resize(kept.size)
-  Output { file, buffer: csv_buffer.following<Line>(kept), zone }
+  Output { file, buffer: csv_buffer.following<ZonedRecord>(kept), zone }
 }
 
 // Fails unless the file is exactly `whole`.
 pub fn verify(folder: JobFolder, file: JobFile, whole: Prefix) {
-  claim never uses files except [read_back, Prefix.is_all_of]
-  claim before read_back(_, opening) { opening == file }
+  claim never uses files except [open_to_check, Prefix.is_all_of]
+  claim before open_to_check(_, opening) { opening == file }
   claim if succeeds { Prefix.is_all_of(whole, _) returned true }
 
-  if not whole.is_all_of(read_back(folder, file)) {
+  if not whole.is_all_of(open_to_check(folder, file)) {
     fail OutputChanged { file: folder.name_of(file) }
   }
 }
 
-fn read_back(folder: JobFolder, file: JobFile) -> io.File {
+fn open_to_check(folder: JobFolder, file: JobFile) -> io.File {
   claim before io.Folder.open(_, name) { leads_to(file, name) }
 
   folder.opened.open(folder.follow(file)) catch io.Error {
@@ -194,12 +199,12 @@ pub fn Output.append(edit self, position: Position, found: Assignment?) {
     and record.reports(position, found)
     and @appended == old @appended + [record]
 
-  claim last csv.Writer.write_record<Line>(_, line) returned _
+  claim last csv.Writer.write_record<ZonedRecord>(_, zoned) returned _
     and @appended.last() is some(record)
-    and line.writes(record, @zone)
+    and zoned.writes(record, @zone)
 
   record = record_of(position, found)
-  @buffer.add(line_of(record, @zone))
+  @buffer.add(in_zone(record, @zone))
   @appended = proof_only(@appended + [record])
   if @buffer.is_full() { @flush() }
 }

@@ -1,7 +1,8 @@
 // Turns downloads into one file that `join` accepts.
 //
-// It's drafted in the work folder, and a rename gives it its name once it's whole and synced. So a
-// run that's stopped leaves nothing to resume, and the next one starts over.
+// That file is first written in the work folder, as a draft (intake.stet), and a rename gives it
+// its name once it's whole and synced (placement.stet). So a run that's stopped leaves nothing to
+// resume, and the next one starts over.
 import io
 import ./download { Download }
 import ./draft { Draft }

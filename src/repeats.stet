@@ -1,5 +1,4 @@
-// Which records `prepare` has to keep, in the ticket's words. Only claims use this, and it's never
-// built.
+// Which records `prepare` has to keep. Only claims use this, and it's never built.
 import ./records { Row }
 
 // Leaves out each position that has the collar, the instant and the coordinates of an earlier one.

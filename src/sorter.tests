@@ -5,18 +5,18 @@ with Fs, Disk, FileInfo, FileControl = FakeDisk.new()
 
 type Small = Int where 0 <= it <= 3
 
-test "it's a stable sort, however the records are split into runs and merged" (
+test "it's a stable sort, however the records are split into files and merged" (
   reports: List<Report>,
   batch_size: Small,
-  more_runs: Small,
+  more_files: Small,
 ) {
   work = io.Folder.open_or_create("work")
-  limits = Limits { batch_bytes: 300 * batch_size, open_runs: 2 + more_runs }
+  limits = Limits { batch_bytes: 300 * batch_size, open_files: 2 + more_files }
   var sorter = Sorter(work, limits), sorted = List<Entry>()
   rows = reports.map(report => Row.position(position(report.collar.id, report.minute)))
   for row in rows { sorter.add(row) }
   sorter.finish(entry => {
-    expect Fs.open_count() <= limits.open_runs + 1  // The other is the folder.
+    expect Fs.open_count() <= limits.open_files + 1  // The other is the folder.
     sorted.push(entry)
   })
 
@@ -38,9 +38,9 @@ test "collars are sorted by their bytes" {
   expect sorted.join(",") == collars.join(",")
 }
 
-// Seven records make four runs, which take three merges.
+// Seven records make four sorted files, which take three merges.
 fn sort_backward_minutes(work: io.Folder) -> List<Size> {
-  var sorter = Sorter(work, Limits { batch_bytes: 300, open_runs: 2 }), numbers = List<Size>()
+  var sorter = Sorter(work, Limits { batch_bytes: 300, open_files: 2 }), numbers = List<Size>()
   for minute in reverse 0..7 { sorter.add(:position(position("A", minute))) }
   sorter.finish(entry => numbers.push(entry.number))
   numbers
@@ -54,14 +54,14 @@ test "whatever the disk does, a sort that succeeds has every record" {
   })
 }
 
-// Each record makes a run of its own.
+// Each record makes a sorted file of its own.
 fn sorter_of(folder: io.Folder, collar: Str) -> Sorter {
   var sorter = Sorter(folder, Limits { batch_bytes: 0 })
   for minute in 0..2 { sorter.add(:position(position(collar, minute))) }
   sorter
 }
 
-test "a sound run that's put in another's place is refused" {
+test "a sound sorted file that's put in another's place is refused" {
   (work, other) = (io.Folder.open_or_create("work"), io.Folder.open_or_create("other"))
   sorter = sorter_of(work, "A")
   _ = sorter_of(other, "B")

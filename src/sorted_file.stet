@@ -1,8 +1,8 @@
-// A run is a work file of sorted records. It's never read after a crash, so it isn't synced.
+// A work file of sorted records. It's never read after a crash, so it isn't synced.
 //
 // It's a series of blocks, of which only the last is empty. Each is its size, a CRC-64, and then
-// its entries. That checksum covers the run's name and all its entries so far, and the reader is
-// told the last one, so no other run can pass for this one.
+// its entries. That checksum covers the file's name and all its entries so far, and the reader is
+// told the last one, so no other sorted file can pass for this one.
 import bytes { Bytes }
 import crc
 import io
@@ -42,32 +42,32 @@ pub fn Entry.memory_bytes(self) -> Int {
 const block_bytes = 256 << 10
 const header_size = 16
 
-pub unique type RunWriter {
+pub unique type SortedWriter {
   file: io.File,
   checksum: u64,
   block: List<Entry> = [],
   held_bytes: Int = 0,
 }
 
-pub fn create(folder: io.Folder, name: Str) -> RunWriter {
-  RunWriter { file: folder.create_new(name, replacing: none), checksum: crc.crc64(0, name) }
+pub fn create(folder: io.Folder, name: Str) -> SortedWriter {
+  SortedWriter { file: folder.create_new(name, replacing: none), checksum: crc.crc64(0, name) }
 }
 
-pub fn RunWriter.add(edit self, take entry: Entry) {
+pub fn SortedWriter.add(edit self, take entry: Entry) {
   @held_bytes += entry.memory_bytes()
   @block.push(entry)
   if @held_bytes >= block_bytes { @write_block() }
 }
 
 // Returns the last checksum.
-pub fn RunWriter.finish(take self) -> u64 {
+pub fn SortedWriter.finish(take self) -> u64 {
   if not @block.is_empty() { @write_block() }
   @write_block()
   (take @file).close()
   @checksum
 }
 
-fn RunWriter.write_block(edit self) {
+fn SortedWriter.write_block(edit self) {
   body = bytes.encode(@block)
   @checksum = crc.crc64(@checksum, body)
   @file.add(concat([u64(body.size).le_bytes(), @checksum.le_bytes(), body]))
@@ -76,7 +76,7 @@ fn RunWriter.write_block(edit self) {
 }
 
 // `waiting` is the rest of the current block, with the next entry last.
-pub unique type RunReader {
+pub unique type SortedReader {
   file: io.File,
   checksum: u64,
   last_checksum: u64,
@@ -84,12 +84,12 @@ pub unique type RunReader {
   waiting: List<Entry> = [],
 }
 
-pub fn open(folder: io.Folder, name: Str, last_checksum: u64) -> RunReader {
-  RunReader { file: folder.open(name), checksum: crc.crc64(0, name), last_checksum }
+pub fn open(folder: io.Folder, name: Str, last_checksum: u64) -> SortedReader {
+  SortedReader { file: folder.open(name), checksum: crc.crc64(0, name), last_checksum }
 }
 
-// Returns none at the end of the run, and then mustn't be called again.
-pub fn RunReader.next(edit self) -> Entry? {
+// Returns none at the end of the file, and then mustn't be called again.
+pub fn SortedReader.next(edit self) -> Entry? {
   if @waiting.is_empty() {
     @waiting = @read_block() else fail @file.error(:changed)
     if @waiting.is_empty() and @checksum != @last_checksum { fail @file.error(:changed) }
@@ -100,7 +100,7 @@ pub fn RunReader.next(edit self) -> Entry? {
 }
 
 // Returns none if the file was damaged or cut short.
-fn RunReader.read_block(edit self) -> List<Entry>? {
+fn SortedReader.read_block(edit self) -> List<Entry>? {
   header = try @file.read_exact(@at, header_size)
   size = try Size.of(try header.le64(0))
   if size > @file.size() { return none }
