@@ -3,6 +3,9 @@ import time { Timestamp }
 import ./checkpoint { Counts }
 import ./records { Assignment, Position }
 
+pub const position_header = "collar,time,latitude,longitude\n"
+pub const assignment_header = "collar,start,expiry,paddock\n"
+
 // There are few collars and times, so that generated records often overlap and tie.
 pub type Minute = Int where 0 <= it <= 9
 
@@ -57,12 +60,12 @@ fn cell(text: Str) -> Text {
 
 pub fn positions_file(all: [Position]) -> Text {
   lines = all.map(it => "{cell(it.collar)},{it.time},{it.latitude},{it.longitude}\n")
-  "collar,time,latitude,longitude\n" + lines.join("")
+  position_header + lines.join("")
 }
 
 pub fn assignments_file(all: [Assignment]) -> Text {
   lines = all.map(it => "{cell(it.collar)},{it.start},{it.expiry},{cell(it.paddock)}\n")
-  "collar,start,expiry,paddock\n" + lines.join("")
+  assignment_header + lines.join("")
 }
 
 pub fn plain_output(all_positions: [Position], all_assignments: [Assignment]) -> Text {

@@ -1,11 +1,8 @@
 import system { FakeDisk }
-import ./examples { assignment, position }
+import ./examples { assignment, assignment_header, position, position_header }
 import ./records { Assignment, Position }
 
 with Fs, Disk, FileInfo, FileControl = FakeDisk.new()
-
-const position_header = "collar,time,latitude,longitude\n"
-const assignment_header = "collar,start,expiry,paddock\n"
 
 fn read_all<T: csv.Csv + Named + Owned + Copy>(contents: [u8]) -> List<T> {
   io.save("in", contents)

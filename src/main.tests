@@ -8,7 +8,10 @@ import server/scenarios {
 import sim
 import system
 import ./checkpoint { Checkpoint, Counts }
-import ./examples { Herd, Report, Stay, assignments_file, plain_output, positions_file }
+import ./examples {
+  Herd, Report, Stay, assignment_header, assignments_file, plain_output, position_header,
+  positions_file,
+}
 
 const join = "join --positions p.csv --assignments a.csv --job job"
 
@@ -83,8 +86,8 @@ test "matches a plain join" (stays: List<Stay>, reports: List<Report>) with scen
 
 // Returns the records that these lines give, without the headers.
 fn records_for(position_lines: [Text], assignment_lines: [Text]) -> List<Text> {
-  write_file("p.csv", "collar,time,latitude,longitude\n" + position_lines.join("\n"))
-  write_file("a.csv", "collar,start,expiry,paddock\n" + assignment_lines.join("\n"))
+  write_file("p.csv", position_header + position_lines.join("\n"))
+  write_file("a.csv", assignment_header + assignment_lines.join("\n"))
   expect run_command(join).exit_code == 0
   (read_file("job/matches.csv") else "").lines()[1..].map(line => "{line}")
 }
@@ -246,8 +249,8 @@ test "wherever the inputs are cut, each join that finishes warns of those that e
 test "each input is warned of by itself, even if it's just a header" with scenarios {
   endings = ["", "\n", "\r\n", "\n\n"]
   with_tool(() => {
-    write_file("p.csv", "collar,time,latitude,longitude" + each(endings))
-    write_file("a.csv", "collar,start,expiry,paddock" + each(endings))
+    write_file("p.csv", position_header.trim() + each(endings))
+    write_file("a.csv", assignment_header.trim() + each(endings))
     stdout = "finished: 0 joined, 0 assigned, 0 unassigned\n"
     for _ in 0..2 {
       expect run_command(join) == CommandResult { stdout, stderr: warnings_due() }
@@ -462,7 +465,7 @@ const old_positions = """
 
   """
 
-const old_assignments = "collar,start,expiry,paddock\n"
+const old_assignments = assignment_header
   + "C0 ,2027-01-01T00:00:00Z,2027-02-01T00:00:00Z,Yard\n"
   + "C1,2027-01-01T00:00:00Z,2027-02-01T00:00:00Z,North \n"
   + "C9 ,2027-01-01T00:00:00Z,2027-02-01T00:00:00Z,Hill\n"
@@ -984,8 +987,6 @@ const autumn_positions = """
 
 const april_in_north = "C1,2027-03-31T11:00:00Z,2027-04-30T12:00:00Z,North\n"
 
-const assignments_header = "collar,start,expiry,paddock\n"
-
 // Returns the records that the two files give in a zone, without the header.
 fn records_in(zone: Str, summary: Str) -> List<Text> {
   expect run_command("{join} --zone {zone}") == CommandResult { stdout: "finished: {summary}\n" }
@@ -998,7 +999,7 @@ test "each time has the offset of its own instant, and prepares back to the inpu
   north = "assigned,North,2027-04-01T00:00:00+13:00,2027-05-01T00:00:00+12:00"
   with_tool(() => {
     write_file("p.csv", autumn_positions)
-    write_file("a.csv", assignments_header + april_in_north)
+    write_file("a.csv", assignment_header + april_in_north)
     expect records_in("Pacific/Auckland", "3 joined, 2 assigned, 1 unassigned") == [
       "C1,2027-04-04T02:30:00+13:00,-43.52,172.62,{north}",
       "C1,2027-04-04T02:10:00.25+12:00,-43.53,172.63,{north}",
@@ -1015,8 +1016,8 @@ test "a clock time that comes twice is matched by its instant" with scenarios {
   (first, second) =
     ("C1,2027-11-07T01:30:00-06:00,40.1,-105.2", "C1,2027-11-07T01:30:00-07:00,40.2,-105.3")
   with_tool(() => {
-    write_file("p.csv", "collar,time,latitude,longitude\n{first}\n{second}\n")
-    write_file("a.csv", assignments_header + "C1,2027-11-07T07:00:00Z,2027-11-07T08:00:00Z,Creek\n")
+    write_file("p.csv", "{position_header}{first}\n{second}\n")
+    write_file("a.csv", assignment_header + "C1,2027-11-07T07:00:00Z,2027-11-07T08:00:00Z,Creek\n")
     expect records_in("America/Denver", "2 joined, 1 assigned, 1 unassigned") == [
       "{first},assigned,Creek,2027-11-07T01:00:00-06:00,2027-11-07T01:00:00-07:00",
       "{second},unassigned,,,",
@@ -1027,8 +1028,8 @@ test "a clock time that comes twice is matched by its instant" with scenarios {
 test "times that can't be written as local ones stay in UTC" with scenarios {
   always = "1800-01-01T00:00:00Z,9999-12-31T23:59:59Z"
   with_tool(() => {
-    write_file("p.csv", "collar,time,latitude,longitude\nC1,2027-01-02T09:00:00Z,-43.52,172.62\n")
-    write_file("a.csv", assignments_header + "C1,{always},Home\n")
+    write_file("p.csv", "{position_header}C1,2027-01-02T09:00:00Z,-43.52,172.62\n")
+    write_file("a.csv", assignment_header + "C1,{always},Home\n")
     expect records_in("Pacific/Auckland", "1 joined, 1 assigned, 0 unassigned")
       == ["C1,2027-01-02T22:00:00+13:00,-43.52,172.62,assigned,Home,{always}"]
     expect run_command("prepare assignments --into a.csv job/matches.csv")
@@ -1052,7 +1053,7 @@ test "an unknown zone is refused before anything is created or changed" with sce
 
 test "a time in an input needs its own offset, even with a zone" with scenarios {
   with_tool(() => {
-    write_file("p.csv", "collar,time,latitude,longitude\nC1,2027-01-02T09:00:00,-43.52,172.62\n")
+    write_file("p.csv", "{position_header}C1,2027-01-02T09:00:00,-43.52,172.62\n")
     write_file("a.csv", month_in_north)
     refused = run_command(join_in_auckland)
     expect refused.exit_code == 1 and refused.stderr.starts_with("collars: p.csv, line 2: time")

@@ -4,7 +4,7 @@ import server/scenarios {
   CommandResult, check_concurrent, main_host, power_loss, read_file, read_file_bytes, remove_file,
   run_command, start_command, write_file,
 }
-import ./examples { Collar, Layout, Minute, at }
+import ./examples { Collar, Layout, Minute, assignment_header, at, position_header }
 import ./main { Edit, cut_warning, make_link, move, stopped_by_edit, with_program }
 import ./records { Assignment, Position }
 
@@ -38,8 +38,6 @@ const both_days = """
   """
 
 const weekend_summary = "prepared: 8 read, 5 written, 1 repeated, 2 without a fix\n"
-const position_header = "collar,time,latitude,longitude\n"
-const assignment_header = "collar,start,expiry,paddock\n"
 
 fn with_weekend(scene: fn()) {
   with_program(() => {
