@@ -137,7 +137,8 @@ test "a collar with a stray space stops the join until it's mended" with scenari
   })
 }
 
-test "so does a tab inside quotes, or a no-break space that no position meets" with scenarios {
+test "a stray space stops the join even inside quotes, or where no position meets it"
+    with scenarios {
   unused = "C9,2027-01-01T00:00:00Z,2027-02-01T00:00:00Z,North\u{a0}\n"
   (name, contents, place) = each(
     ("p.csv", two_positions.replace("C1", "\"\tC1\""), "line 2: collar"),

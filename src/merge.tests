@@ -48,7 +48,7 @@ test "a join that's stopped after every record gives the plain join" (
   expect_joins_a_record_at_a_time(herd, unsaved_steps, local_time.utc(), herd.plain_output())
 }
 
-test "so does one in a zone whose clocks go back among the records" (
+test "a join that's stopped after every record gives the plain join as the clocks go back" (
   herd: Herd,
   unsaved_steps: UnsavedSteps,
 ) {

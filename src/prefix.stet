@@ -48,7 +48,7 @@ pub fn Prefix.is_all_of_file_at(self, path: Path) -> Bool {
   @is_start_of(file)
 }
 
-test "it doesn't matter where the bytes were split" (first: List<u8>, second: List<u8>) {
+test "a prefix is the same wherever its bytes were split" (first: List<u8>, second: List<u8>) {
   var in_pieces = Prefix {}, whole = Prefix {}
   in_pieces.extend(first)
   in_pieces.extend(second)

@@ -526,7 +526,7 @@ test "a draft that's cut short or replaced doesn't become the output" with scena
   })
 }
 
-test "nor does the draft of a killed run, whose work folder took the place of this one's"
+test "a killed run's draft doesn't become the output when its folder takes this run's place"
     with scenarios {
   with_weekend(() => {
     result = weekend_once_drafted(() => {

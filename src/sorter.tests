@@ -5,7 +5,7 @@ with Fs, Disk, FileInfo, FileControl = FakeDisk.new()
 
 type Small = Int where 0 <= it <= 3
 
-test "it's a stable sort, however the records are split into files and merged" (
+test "the sort is stable, however the records are split into files and merged" (
   reports: List<Report>,
   batch_size: Small,
   more_files: Small,

@@ -4,7 +4,7 @@ with Fs, Disk, FileInfo, FileControl = FakeDisk.new()
 
 data GaveUp {}
 
-test "the folder is empty at first and gone at last, however the work ends" {
+test "the work folder is empty at first and gone at last, however the work ends" {
   if each(true, false) { Fs.write_file("work/left/over", "from a kill") }
   gives_up = each(true, false)
   answer = borrow("work", _ => {
@@ -27,7 +27,7 @@ test "a second run is turned away, and removes nothing" {
   })
 }
 
-test "a file or a link by that name is left alone" {
+test "a file or a link by the work folder's name is left alone" {
   Fs.write_file("photos/calf", "a picture")
   if each(true, false) {
     io.save("work", "notes")
@@ -39,7 +39,7 @@ test "a file or a link by that name is left alone" {
   expect io.exists("work") and io.exists("photos/calf")
 }
 
-test "the folders above it aren't made" {
+test "the folders above the work folder aren't made" {
   expect borrow("typo/work", _ => 0) fails io.Error { reason: :missing, .. }
   expect not io.exists("typo")
 }
