@@ -3,10 +3,10 @@
 import os
 import random
 import re
-import subprocess
 import time
 
-PROGRAM = os.environ["PROGRAM"]
+from program import ASSIGNMENT_HEADER, POSITION_HEADER, read, run, running, size, wait_until, write
+
 COLLARS, POSITIONS_EACH, ASSIGNMENTS_EACH, HOURS = 400, 500, 20, 300
 KILLS = 25
 
@@ -16,8 +16,8 @@ stamps = [time.strftime("%Y-%m-%dT%H:%M:%SZ", time.gmtime(3600 * hour)) for hour
 
 def write_inputs():
     """Returns the output that they should give."""
-    positions = ["collar,time,latitude,longitude\n"]
-    assignments = ["collar,start,expiry,paddock\n"]
+    positions = [POSITION_HEADER]
+    assignments = [ASSIGNMENT_HEADER]
     expected = ["collar,time,latitude,longitude,status,paddock,start,expiry\n"]
     for collar in sorted(f"C{n}" for n in range(COLLARS)):
         starts = sorted(rng.choices(range(HOURS), k=ASSIGNMENTS_EACH))
@@ -34,84 +34,70 @@ def write_inputs():
             else:
                 expected.append(f"{position},unassigned,,,\n")
     for name, lines in ("p.csv", positions), ("a.csv", assignments):
-        with open(name, "w") as file:
-            file.writelines(lines)
+        write(name, "".join(lines))
     return "".join(expected)
 
 
-def join(job, save_every):
-    return [PROGRAM, "join", "--positions", "p.csv", "--assignments", "a.csv", "--job", job,
-            "--save-every", str(save_every)]
+def join(job, save_every, *options):
+    return ["join", "--positions", "p.csv", "--assignments", "a.csv", "--job", job,
+            "--save-every", str(save_every), *options]
 
 
 def saved_positions(job):
     had_begun = bool(os.listdir(job))
-    status = subprocess.run([PROGRAM, "status", "--job", job], capture_output=True, text=True)
-    if not had_begun and status.returncode == 2:
-        assert (status.stdout, status.stderr) == ("", f"collars: {job} has no job in it\n")
+    code, stdout, stderr = run(["status", "--job", job])
+    if not had_begun and code == 2:
+        assert (stdout, stderr) == ("", f"collars: {job} has no job in it\n")
         return 0
-    assert status.returncode == 0, status.stderr
-    return int(status.stdout.split()[1])
+    assert code == 0, stderr
+    return int(stdout.split()[1])
 
 
-def size(path):
-    try:
-        return os.path.getsize(path)
-    except FileNotFoundError:
-        return 0
+def output_of(job, save_every, *options):
+    """Runs the job to its end."""
+    code, _, stderr = run(join(job, save_every, *options))
+    assert code == 0, stderr
+    return read(f"{job}/matches.csv")
 
 
-def output(job):
-    with open(f"{job}/matches.csv", newline="") as file:
-        return file.read()
+def kill_when(arguments, is_due, delay=0):
+    """Returns False if the run had finished by then."""
+    with running(arguments) as process:
+        wait_until(process, is_due)
+        time.sleep(delay)
+    assert process.returncode in (-9, 0), "a resumed run failed"
+    return process.returncode == -9
 
 
 expected = write_inputs()
-subprocess.run(join("whole", 10**9), check=True)
-assert output("whole") == expected, "an uninterrupted run differs from the plain join"
+assert output_of("whole", 10**9) == expected, "an uninterrupted run differs from the plain join"
 
 os.mkdir("killed")
 saved, kills = 0, 0
 while kills < KILLS and not os.path.exists("killed/matches.csv"):
-    process = subprocess.Popen(join("killed", rng.randrange(50, 500)))
-    try:
-        # Most kills wait for new progress. The rest land while the run is still recovering.
-        if kills % 3 != 2:
-            while process.poll() is None and saved_positions("killed") == saved:
-                pass
-        time.sleep(rng.uniform(0, 0.003))
-    finally:
-        process.kill()
-    assert process.wait() in (-9, 0), "a resumed run failed"
-    kills += process.returncode == -9
+    # Most kills wait for new progress. The rest land while the run is still recovering.
+    kills += kill_when(join("killed", rng.randrange(50, 500)),
+                       lambda: kills % 3 == 2 or saved_positions("killed") != saved,
+                       delay=rng.uniform(0, 0.003))
     before, saved = saved, saved_positions("killed")
     assert saved >= before, "saved progress was lost"
 
 assert kills > 0, "the join ended before it could be killed"
-subprocess.run(join("killed", 10_000), check=True)
-assert output("killed") == expected, "the resumed output differs"
+assert output_of("killed", 10_000) == expected, "the resumed output differs"
 print(f"killed {kills} times, the last at position {saved}")
 
 # These checkpoints are far apart, so the output is flushed many times between two of them. Each kill
 # waits until it has grown past the next seventh of its length.
 partial, kills_ahead = "flushed/matches.csv.partial", 0
 for sevenths in range(1, 7):
-    process = subprocess.Popen(join("flushed", 50_000))
-    try:
-        while process.poll() is None and size(partial) < len(expected) * sevenths // 7:
-            pass
-    finally:
-        process.kill()
-    assert process.wait() in (-9, 0), "a resumed run failed"
+    kill_when(join("flushed", 50_000), lambda: size(partial) >= len(expected) * sevenths // 7)
     if os.path.exists(partial):
-        with open(partial, newline="") as file:
-            written = file.read()
+        written = read(partial)
         assert expected.startswith(written), "the unfinished output differs"
         kills_ahead += written.count("\n") - 1 > saved_positions("flushed")
 
 assert kills_ahead > 0, "no kill left records that came after the checkpoint"
-subprocess.run(join("flushed", 50_000), check=True)
-assert output("flushed") == expected, "the resumed output differs"
+assert output_of("flushed", 50_000) == expected, "the resumed output differs"
 print(f"killed {kills_ahead} times with the output ahead of the checkpoint")
 
 # New Zealand kept to +12:00 all through 1970. After each kill, a run that forgets the zone is refused.
@@ -119,14 +105,7 @@ local = {stamp: time.strftime("%Y-%m-%dT%H:%M:%S+12:00", time.gmtime(3600 * (hou
          for hour, stamp in enumerate(stamps)}
 partial, in_auckland = "local/matches.csv.partial", ["--zone", "Pacific/Auckland"]
 for quarters in range(1, 4):
-    process = subprocess.Popen(join("local", 1000) + in_auckland)
-    try:
-        while process.poll() is None and size(partial) < len(expected) * quarters // 4:
-            pass
-    finally:
-        process.kill()
-    assert process.wait() in (-9, 0), "a resumed run failed"
-    assert subprocess.run(join("local", 1000), capture_output=True).returncode == 3
+    kill_when(join("local", 1000, *in_auckland), lambda: size(partial) >= len(expected) * quarters // 4)
+    assert run(join("local", 1000))[0] == 3
 
-subprocess.run(join("local", 1000) + in_auckland, check=True)
-assert output("local") == re.sub("1970-[^Z]*Z", lambda found: local[found[0]], expected)
+assert output_of("local", 1000, *in_auckland) == re.sub("1970-[^Z]*Z", lambda found: local[found[0]], expected)

@@ -1,77 +1,34 @@
 #!/usr/bin/env python3
 """Cuts the files of the built program, and moves its folders, while it's paused partway through."""
-import contextlib
 import os
-import signal
-import subprocess
-import time
 
-PROGRAM = os.environ["PROGRAM"]
+from program import ASSIGNMENT_HEADER, POSITION_HEADER, finish, paused, read, run, size, write
+
 COUNT = 1_000_000
-HEADER = "collar,time,latitude,longitude\n"
 records = [f"C{COUNT + n},2027-01-02T09:00:00Z,1,1" for n in range(COUNT)]
-positions = HEADER + "".join(f"{record}\n" for record in records)
+positions = POSITION_HEADER + "".join(f"{record}\n" for record in records)
 
 
-def read(name):
-    with open(name, newline="") as file:
-        return file.read()
-
-
-def write(name, text):
-    with open(name, "w") as file:
-        file.write(text)
-
-
-def size(name):
-    try:
-        return os.path.getsize(name)
-    except FileNotFoundError:
-        return 0
-
-
-@contextlib.contextmanager
-def paused(arguments, once_written):
-    """Starts a run, and pauses it as soon as a file has something in it."""
-    process = subprocess.Popen([PROGRAM, *arguments], stdout=subprocess.PIPE, stderr=subprocess.PIPE, text=True)
-    try:
-        while size(once_written) == 0:
-            assert process.poll() is None, "it ended before it could be paused"
-            time.sleep(0.001)
-        process.send_signal(signal.SIGSTOP)
-        yield process
-    finally:
-        process.kill()
-        process.wait()
-
-
-def finish(process):
-    process.send_signal(signal.SIGCONT)
-    stdout, stderr = process.communicate()
-    return process.returncode, stdout, stderr
-
-
-def run(arguments):
-    result = subprocess.run([PROGRAM, *arguments], capture_output=True, text=True)
-    return result.returncode, result.stdout, result.stderr
+def has_begun(name):
+    return lambda: size(name) > 0
 
 
 write("p.csv", positions)
 prepare, draft = ["prepare", "positions", "--into", "out.csv", "p.csv"], "out.csv.preparing/draft"
 prepared = f"prepared: {COUNT} read, {COUNT} written, 0 repeated, 0 without a fix\n"
 
-for harm in lambda: os.truncate(draft, len(HEADER)), lambda: os.remove(draft), lambda: os.rename("new", draft):
-    write("new", HEADER)
-    with paused(prepare, draft) as process:
+for harm in lambda: os.truncate(draft, len(POSITION_HEADER)), lambda: os.remove(draft), lambda: os.rename("new", draft):
+    write("new", POSITION_HEADER)
+    with paused(prepare, has_begun(draft)) as process:
         harm()
         result = finish(process)
     assert result == (2, "", f"collars: {draft}: it has changed since it was read\n"), result
     assert not os.path.exists("out.csv") and not os.path.exists("out.csv.preparing")
 
 # The second run is killed while it drafts, in a work folder that has taken the name of the first's.
-with paused(prepare, draft) as first:
+with paused(prepare, has_begun(draft)) as first:
     os.rename("out.csv.preparing", "aside")
-    with paused(prepare, draft):
+    with paused(prepare, has_begun(draft)):
         pass
     left_by_second = sorted(os.listdir("out.csv.preparing")), read(draft)
     result = finish(first)
@@ -80,11 +37,11 @@ assert read("out.csv") == positions
 assert (sorted(os.listdir("out.csv.preparing")), read(draft)) == left_by_second
 
 # The next job is run to its end while the first is paused, in a folder that has taken its name.
-write("a.csv", "collar,start,expiry,paddock\n")
-write("small.csv", HEADER + "".join(f"{record}\n" for record in records[:3]))
+write("a.csv", ASSIGNMENT_HEADER)
+write("small.csv", POSITION_HEADER + "".join(f"{record}\n" for record in records[:3]))
 join = ["join", "--assignments", "a.csv", "--positions"]
 small, large = ((0, f"finished: {n} joined, 0 assigned, {n} unassigned\n", "") for n in (3, COUNT))
-with paused([*join, "p.csv", "--job", "j"], "j/checkpoint") as first:
+with paused([*join, "p.csv", "--job", "j"], has_begun("j/checkpoint")) as first:
     os.rename("j", "j-old")
     assert run([*join, "small.csv", "--job", "j"]) == small
     result = finish(first)

@@ -2,12 +2,11 @@
 """Prepares 2,000 overlapping downloads with the built program, killing it on the way, and joins them."""
 import os
 import resource
-import signal
-import subprocess
 import sys
 import time
 
-PROGRAM = os.environ["PROGRAM"]
+from program import ASSIGNMENT_HEADER, POSITION_HEADER, paused, run, write
+
 COLLARS = [f"C{n}" for n in range(int(sys.argv[1]) if len(sys.argv) > 1 else 50)]
 DAYS, EACH_DAY = 2000, 10
 WORK = "all.csv.preparing"
@@ -38,21 +37,16 @@ rests = [f",{stamp(step)},-43.{step},172.6\n" for step in steps if has_fix(step)
 read, written, repeated, no_fix = (
     count * len(COLLARS) for count in (DAYS * (EACH_DAY + 1), len(rests), DAYS - 1, len(steps) - len(rests)))
 summary = f"prepared: {read} read, {written} written, {repeated} repeated, {no_fix} without a fix\n"
-command = [PROGRAM, "prepare", "positions", "--into", "all.csv", *files]
+command = ["prepare", "positions", "--into", "all.csv", *files]
 
 
 def check_output():
     with open("all.csv", newline="") as file:
-        assert file.readline() == "collar,time,latitude,longitude\n"
+        assert file.readline() == POSITION_HEADER
         for collar in sorted(COLLARS):
             expected = "".join(collar + rest for rest in rests)
             assert file.read(len(expected)) == expected, f"the records of {collar} differ"
         assert file.read() == ""
-
-
-def run(arguments):
-    result = subprocess.run(arguments, capture_output=True, text=True)
-    return result.returncode, result.stdout, result.stderr
 
 
 # It can't keep every input open.
@@ -60,24 +54,16 @@ resource.setrlimit(resource.RLIMIT_NOFILE, (256, 256))
 
 # The first kill comes while it reads, and the second while it merges.
 for work_file in "run-1", "draft":
-    process = subprocess.Popen(command)
-    try:
-        while not os.path.exists(f"{WORK}/{work_file}"):
-            assert process.poll() is None, "it ended before it could be killed"
-            time.sleep(0.001)
-        process.send_signal(signal.SIGSTOP)
+    with paused(command, lambda: os.path.exists(f"{WORK}/{work_file}")) as process:
         assert run(command) == (4, "", "collars: another run is already preparing this output\n")
-    finally:
-        process.kill()
-    assert process.wait() == -9 and not os.path.exists("all.csv")
+    assert process.returncode == -9 and not os.path.exists("all.csv")
 
 for _ in range(2):
     assert run(command) == (0, summary, "")
     assert not os.path.exists(WORK)
     check_output()
 
-with open("a.csv", "w") as file:
-    file.write("collar,start,expiry,paddock\n")
-joined = run([PROGRAM, "join", "--positions", "all.csv", "--assignments", "a.csv", "--job", "job"])
+write("a.csv", ASSIGNMENT_HEADER)
+joined = run(["join", "--positions", "all.csv", "--assignments", "a.csv", "--job", "job"])
 assert joined == (0, f"finished: {written} joined, 0 assigned, {written} unassigned\n", "")
 print(summary, end="")
