@@ -1,17 +1,16 @@
 // These tests run the real main on a simulated machine.
 import codec
-import file_details
 import server/scenarios {
   CommandResult, check_concurrent, main_host, power_loss, remove_file, read_file, read_file_bytes,
   run_command, start_command, write_file,
 }
 import sim
-import system
 import ./checkpoint { Checkpoint, Counts }
 import ./examples {
   Herd, Report, Stay, assignment_header, assignments_file, plain_output, position_header,
   positions_file,
 }
+import ./meddling { Edit, make_link, meddle_anywhere, meddle_at, move, open_files, stopped_by_edit }
 
 const join = "join --positions p.csv --assignments a.csv --job job"
 
@@ -679,18 +678,12 @@ test "a finished output that was edited isn't called finished" with scenarios {
 
 // Runs a join, and calls `meddle` partway through, once the first record has been saved.
 fn join_while(meddle: fn()) -> CommandResult {
-  operation = 55  // If the join's file operations change, the expect below says to change this.
-  (result, _) = sim.pause_at_file_operation(
-    operation,
-    1m,
-    () => run_command("{join} --save-every 1"),
-    _ => {
-      expect saved_progress().counts == Counts { unassigned: 1 }
-      meddle()
-    },
+  meddle_at(
+    "{join} --save-every 1",
+    operation: 55,
+    is_the_moment: () => saved_progress().counts == Counts { unassigned: 1 },
+    meddle,
   )
-
-  result
 }
 
 test "an output that's damaged while the join runs never gets its final name" with scenarios {
@@ -715,42 +708,6 @@ test "an input that's written to while the join runs stops it, and no more is sa
   })
 }
 
-// Ways for another program to change a file.
-pub type Edit =
-  | rewrite     // in place, as `cp` does
-  | replace     // with a new file of the same name, as `sed -i` and most editors do
-  | keep_times  // in place, and leaving its size and time as they were
-
-pub fn Edit.apply(self, name: Str, contents: Str) {
-  match self {
-    :rewrite => write_file(name, contents)
-    :replace => {
-      write_file("new", contents)
-      move("new", name)
-    }
-    :keep_times => main_host().edit_disk(disk => { disk.files[name] = copy contents.bytes })
-  }
-}
-
-// Renames a file or a folder, as `mv` does.
-pub fn move(from: Str, to: Str) {
-  main_host().edit_disk(disk => {
-    with Fs = edit disk {
-      expect Fs.rename(:path(system.any_path(from)), :path(system.any_path(to))) is :done
-    }
-  })
-}
-
-pub fn make_link(name: Str, to: Str) {
-  main_host().run_function(() => {
-    file_details.make_symlink(system.any_path(to), system.any_path(name))
-  })
-}
-
-pub fn stopped_by_edit(name: Str) -> CommandResult {
-  CommandResult { exit_code: 2, stderr: "collars: {name}: it has changed since it was read\n" }
-}
-
 test "a join doesn't finish with a paddock that was corrected while it ran" with scenarios {
   how = each(Edit.replace, Edit.keep_times)
   with_tool(() => {
@@ -762,12 +719,12 @@ test "a join doesn't finish with a paddock that was corrected while it ran" with
 
 test "a good line isn't blamed when its file is rewritten while the join runs" with scenarios {
   with_tool(() => {
-    operation = 30  // This is after the inputs are opened, and before their ends are read.
-    (result, _) = sim.pause_at_file_operation(
-      operation,
-      1m,
-      () => run_command(join),
-      _ => write_file("p.csv", positions.replace("-43.51", "-43.51000")),
+    // Both inputs are open, and there's no output yet, so it has read only their first records.
+    result = meddle_at(
+      join,
+      operation: 30,
+      is_the_moment: () => open_files() == 2 and read_file("job/matches.csv.partial") is none,
+      () => write_file("p.csv", positions.replace("-43.51", "-43.51000")),
     )
 
     expect result == stopped_by_edit("p.csv")
@@ -780,28 +737,22 @@ test "however and whenever an input changes, a join finishes only with what it h
     each(("p.csv", positions, "-43.51", "-43.59"), ("a.csv", assignments, "North", "South"))
   how = each(Edit.all)
   corrected = if how is :keep_times { "{now}" } else { now + each("", "000") }
-  last_operation = 100
-  operation = each(1..=last_operation)
   with_tool(() => {
-    (result, was_edited) = sim.pause_at_file_operation(
-      operation,
-      1m,
-      () => run_command("{join} --save-every 6"),
-      _ => {
-        // Once the last checkpoint is saved, an edit counts as coming after the job.
-        if saved_progress().assignments.size == assignments.size { return false }
-        how.apply(name, original.replace(was, corrected))
-        true
-      },
-    )
+    (result, paused) = meddle_anywhere("{join} --save-every 6", limit: 100, pause => {
+      // Once the last checkpoint is saved, an edit counts as coming after the job.
+      if saved_progress().assignments.size == assignments.size { return none }
+      how.apply(name, original.replace(was, corrected))
+      some(pause.operation)
+    })
 
-    if operation == 1 { expect result.exit_code == 0 }            // Nothing has been read yet.
-    if operation == last_operation { expect was_edited is none }  // So none was left out.
+    edited_at = paused else none
+    was_edited = edited_at is not none
+    if edited_at == 1 { expect result.exit_code == 0 }  // Nothing had been read yet.
     if result.exit_code == 0 {
-      expected = if was_edited == true { matches.replace(was, corrected) } else { "{matches}" }
+      expected = if was_edited { matches.replace(was, corrected) } else { "{matches}" }
       expect read_file("job/matches.csv") == expected
     } else {
-      expect was_edited == true and result == stopped_by_edit(name)
+      expect was_edited and result == stopped_by_edit(name)
       expect read_file("job/matches.csv") is none
     }
   })
@@ -905,23 +856,16 @@ type Stop = kill | power_cut
 
 test "wherever a join has got to or was stopped, its output is called missing only once it's moved"
     with scenarios {
-  (stop, last_operation) = (each(Stop.all), 100)
-  operation = each(1..=last_operation)
+  stop = each(Stop.all)
   with_tool(() => {
     write_file("job/notes.txt", "calving\n")
-    (_, while_running) = sim.pause_at_file_operation(
-      operation,
-      1m,
-      () => run_command("{join} --save-every 6"),
-      caller => {
-        answer = run_command(status)
-        expect answer == status_due()
-        if stop is :kill { sim.kill(caller) } else { power_loss() }
-        answer
-      },
-    )
+    (_, while_running) = meddle_anywhere("{join} --save-every 6", limit: 100, pause => {
+      answer = run_command(status)
+      expect answer == status_due()
+      if stop is :kill { sim.kill(pause.process) } else { power_loss() }
+      answer
+    })
 
-    if operation == last_operation { expect while_running is none }  // So none was left out.
     stopped = run_command(status)
     expect stopped == status_due()
     expect while_running?.exit_code != 3 and stopped.exit_code != 3
@@ -951,16 +895,12 @@ fn Milestone.reach(self) {
 }
 
 test "a job that moves on while status looks at it isn't called missing or damaged" with scenarios {
-  (from, to, last_operation) = (each(Milestone.all), each(Milestone.all), 20)
+  (from, to) = (each(Milestone.all), each(Milestone.all))
   if Int(to) <= Int(from) { return }
-  operation = each(1..=last_operation)
   with_tool(() => {
     from.reach()
     earlier = status_due()
-    (answer, moved) =
-      sim.pause_at_file_operation(operation, 1m, () => run_command(status), _ => to.reach())
-
-    if operation == last_operation { expect moved is none }  // So none was left out.
+    (answer, _) = meddle_anywhere(status, limit: 20, _ => to.reach())
     is_between = answer.exit_code == 0 and answer.stdout.starts_with("unfinished: ")
     expect answer == earlier or answer == status_due() or is_between
   })
@@ -1234,23 +1174,16 @@ fn files_in_job() -> Map<Text, List<u8>> {
 
 test "whenever its folder is moved, a join changes nothing in the next job of that name"
     with scenarios {
-  (is_resumed, next_is_finished, last_operation) = (each(true, false), each(true, false), 130)
-  operation = each(1..=last_operation)
+  (is_resumed, next_is_finished) = (each(true, false), each(true, false))
   with_tool(() => {
     if is_resumed { stop_partway() } else { write_file("job/notes.txt", "calving\n") }
     write_file("other.csv", two_positions + if next_is_finished { "" } else { "bad\n" })
-    (first, next_job) = sim.pause_at_file_operation(
-      operation,
-      1m,
-      () => run_command("{join} --save-every 6"),
-      _ => {
-        move("job", "old")
-        expect run_command("{other_join} --save-every 1").exit_code == Int(not next_is_finished)
-        files_in_job()
-      },
-    )
+    (first, next_job) = meddle_anywhere("{join} --save-every 6", limit: 130, _ => {
+      move("job", "old")
+      expect run_command("{other_join} --save-every 1").exit_code == Int(not next_is_finished)
+      files_in_job()
+    })
 
-    if operation == last_operation { expect next_job is none }  // So none was left out.
     if next_job is none { return }
     expect files_in_job() == next_job
 
@@ -1267,23 +1200,16 @@ test "whenever its folder is moved, a join changes nothing in the next job of th
 }
 
 test "whenever its folder is moved, status answers for one job or the other" with scenarios {
-  (from, last_operation) = (each(Milestone.checkpoint, Milestone.end), 30)
-  operation = each(1..=last_operation)
+  from = each(Milestone.checkpoint, Milestone.end)
   with_tool(() => {
     from.reach()
     earlier = status_due()
     write_file("other.csv", two_positions)
-    (answer, moved) = sim.pause_at_file_operation(
-      operation,
-      1m,
-      () => run_command(status),
-      _ => {
-        move("job", "old")
-        expect run_command(other_join).exit_code == 0
-      },
-    )
+    (answer, _) = meddle_anywhere(status, limit: 30, _ => {
+      move("job", "old")
+      expect run_command(other_join).exit_code == 0
+    })
 
-    if operation == last_operation { expect moved is none }  // So none was left out.
     expect answer == earlier or answer == status_due()
   })
 }

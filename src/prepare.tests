@@ -1,11 +1,11 @@
 // These tests run the real main on a simulated machine.
-import sim
 import server/scenarios {
   CommandResult, check_concurrent, main_host, power_loss, read_file, read_file_bytes, remove_file,
   run_command, start_command, write_file,
 }
 import ./examples { Collar, Layout, Minute, assignment_header, at, position_header }
-import ./main { Edit, cut_warning, make_link, move, stopped_by_edit, with_program }
+import ./main { cut_warning, with_program }
+import ./meddling { Edit, make_link, meddle_anywhere, meddle_at, move, open_files, stopped_by_edit }
 import ./records { Assignment, Position }
 
 const weekend = "prepare positions --into all.csv sat.csv sun.csv"
@@ -381,13 +381,12 @@ test "whatever fails, an output that was there isn't changed" with scenarios {
   })
 }
 
+// Preparing the weekend takes fewer file operations than this.
+const weekend_operations = 130
+
 // Prepares the weekend, and calls `meddle` before one of its file operations, trying each in turn.
 fn weekend_while<T: Owned>(meddle: concurrent fn() -> T) -> (CommandResult, T?) {
-  last_operation = 130
-  operation = each(1..=last_operation)
-  (result, meddled) =
-    sim.pause_at_file_operation(operation, 1m, () => run_command(weekend), _ => meddle())
-  if operation == last_operation { expect meddled is none }  // So none was left out.
+  (result, meddled) = meddle_anywhere(weekend, weekend_operations, _ => meddle())
   expect not has_work_folder()
   (result, meddled)
 }
@@ -417,19 +416,25 @@ test "however and whenever an input changes, the output is only ever what the fi
   })
 }
 
+// Prepares the weekend, and calls `meddle` while one input is open. The next test shows that it's
+// Saturday's, since Sunday's can't then be opened.
+fn weekend_during_saturday(meddle: fn()) -> CommandResult {
+  meddle_at(weekend, operation: 30, is_the_moment: () => open_files() == 1, meddle)
+}
+
+test "an input that's removed before its turn is called missing" with scenarios {
+  with_weekend(() => {
+    expect weekend_during_saturday(() => remove_file("sun.csv"))
+      == CommandResult { exit_code: 2, stderr: "collars: sun.csv: no such file or folder\n" }
+  })
+}
+
 test "an input that changes once the run has looked at it stops the run, and no line is blamed"
     with scenarios {
   changed = sunday + each("\n", "x\n")
   with_weekend(() => {
-    operation = 30  // This is while Saturday's file is read, and before Sunday's is opened.
-    (result, _) = sim.pause_at_file_operation(
-      operation,
-      1m,
-      () => run_command(weekend),
-      _ => write_file("sun.csv", changed),
-    )
-
-    expect result == stopped_by_edit("sun.csv")
+    expect weekend_during_saturday(() => write_file("sun.csv", changed))
+      == stopped_by_edit("sun.csv")
     expect read_file("all.csv") is none and not has_work_folder()
   })
 }
@@ -503,18 +508,7 @@ fn expect_whole_or_stopped(result: CommandResult) {
 
 // Prepares the weekend, and calls `meddle` once the draft's records have been written.
 fn weekend_once_drafted(meddle: fn()) -> CommandResult {
-  operation = 62  // If the file operations change, the expect below says to change this.
-  (result, _) = sim.pause_at_file_operation(
-    operation,
-    1m,
-    () => run_command(weekend),
-    _ => {
-      expect read_file(draft_name) == both_days
-      meddle()
-    },
-  )
-
-  result
+  meddle_at(weekend, operation: 62, is_the_moment: () => read_file(draft_name) == both_days, meddle)
 }
 
 test "a draft that's cut short or replaced doesn't become the output" with scenarios {
@@ -548,61 +542,61 @@ test "an output that's only a link to the draft doesn't pass for one that's ther
   })
 }
 
-// What another program may do to a work file.
-type Harm = cut | alter | lengthen | replace | remove
+const work_files = [draft_name, "all.csv.preparing/run-0"]
 
-fn Harm.apply(self, name: Str, contents: [u8]) {
-  altered = contents.map(byte => byte ^ 1)
+type Damage = cut | alter | lengthen
+
+fn Damage.done_to(self, contents: [u8]) -> List<u8> {
   match self {
-    :cut => write_file(name, contents[..contents.size / 2])
-    :alter => main_host().edit_disk(disk => { disk.files[name] = altered })  // It keeps its time.
-    :lengthen => write_file(name, concat([contents, "9,2027-04-03T16:00:00Z,0,0\n"]))
-    :replace => {
-      write_file("new", altered)
-      move("new", name)
-    }
-    :remove => remove_file(name)
+    :cut => contents[..contents.size / 2]
+    :alter => contents.map(byte => byte ^ 1)
+    :lengthen => concat([contents, "9,2027-04-03T16:00:00Z,0,0\n"])
   }
 }
 
-test "whatever is done to a work file, and whenever, a run only succeeds with the whole output"
+test "however and whenever a work file changes, a run only succeeds with the whole output"
     with scenarios {
-  (name, harm) = (each(draft_name, "all.csv.preparing/run-0"), each(Harm.all))
+  name = each(work_files)
+  (how, damage) = each(
+    (Edit.rewrite, Damage.cut),
+    (Edit.rewrite, Damage.lengthen),
+    (Edit.keep_times, Damage.alter),
+    (Edit.replace, Damage.alter),
+  )
   with_weekend(() => {
     (result, _) = weekend_while(() => {
-      if read_file_bytes(name) is some(contents) { harm.apply(name, contents) }
+      if read_file_bytes(name) is some(contents) { how.apply(name, damage.done_to(contents)) }
     })
 
     // A file that takes the draft's place just as it's renamed is only noticed afterward.
-    if harm is :replace and result == stopped_by_edit("all.csv") { return }
+    if how is :replace and result == stopped_by_edit("all.csv") { return }
+    expect_whole_or_stopped(result)
+  })
+}
+
+test "whenever a work file is removed, a run only succeeds with the whole output" with scenarios {
+  name = each(work_files)
+  with_weekend(() => {
+    (result, _) = weekend_while(() => if read_file_bytes(name) is not none { remove_file(name) })
     expect_whole_or_stopped(result)
   })
 }
 
 test "whenever its work folder is moved, a run leaves alone the one that takes its place"
     with scenarios {
-  others = [draft_name, "all.csv.preparing/run-0"]
-  last_operation = 130
-  operation = each(1..=last_operation)
   with_weekend(() => {
-    (result, was_moved) = sim.pause_at_file_operation(
-      operation,
-      1m,
-      () => run_command(weekend),
-      _ => {
-        // Before its first file, the run may not have cleared the folder yet.
-        has_begun = read_file(draft_name) is not none or read_file("all.csv") is not none
-        if not has_begun or not has_work_folder() { return false }
-        move("all.csv.preparing", "aside")
-        for name in others { write_file(name, position_header) }
-        true
-      },
-    )
+    (result, was_moved) = meddle_anywhere(weekend, weekend_operations, _ => {
+      // Before its first file, the run may not have cleared the folder yet.
+      has_begun = read_file(draft_name) is not none or read_file("all.csv") is not none
+      if not has_begun or not has_work_folder() { return false }
+      move("all.csv.preparing", "aside")
+      for name in work_files { write_file(name, position_header) }
+      true
+    })
 
-    if operation == last_operation { expect was_moved is none }  // So none was left out.
     expect_whole_or_stopped(result)
     if was_moved == true {
-      expect others.all(name => read_file(name) == position_header)
+      expect work_files.all(name => read_file(name) == position_header)
     }
   })
 }
