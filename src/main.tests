@@ -446,96 +446,90 @@ test "an unfinished job's inputs may be moved" with scenarios {
   })
 }
 
-// The release that allowed stray spaces saved these two checkpoints for the files below. The first
-// holds the paddock "North ", and the second, which is the finished job's, holds the collar "C9 ".
-const old_unfinished = "85ad36a3d67ae256e88fff8287abfcfa1f9811f563ddcdc84a18908287abfcfa1f8c9043bc"
-  + "8b157edc183c825d4ece4f01008287abfcfa1f174026983e55346a188382b48f0fa083782f503bd8c6424331c047"
-  + "33621b80ec366b00a1046f15782ff4617bf1464e6f72746820424331621b80ec366b00621b00cb5f6b00f29401e1"
-  + "7cafb5de"
+// A job that an earlier release saved, with `flaw` after some of its names. Its two checkpoints are
+// in hex. The unfinished one holds a flawed paddock, and the finished one a flawed collar.
+data OldJob { flaw: Text, refusal: Text, unfinished: Text, finished: Text }
 
-const old_finished = "85ad36a3d67ae256e88fff8287abfcfa1fc3e9163fe3cee4d018e68287abfcfa1f2fbd28ba13"
-  + "9f35a11858825d4ece4f02008287abfcfa1f8ba1cee2909d099418b682b48f0fa083782f503bd8c643433920c047"
-  + "33621b80ec366b00a1046f15782ff4617bf14448696c6c43433920621b80ec366b00621b00cb5f6b0011b3d21d76"
-  + "5ac439"
+// This one is also from before there were zones.
+const with_stray_spaces = OldJob {
+  flaw: " ",
+  refusal: stray_space,
+  unfinished: "85ad36a3d67ae256e88fff8287abfcfa1f9811f563ddcdc84a18908287abfcfa1f8c9043bc8b157e"
+    + "dc183c825d4ece4f01008287abfcfa1f174026983e55346a188382b48f0fa083782f503bd8c6424331c0473362"
+    + "1b80ec366b00a1046f15782ff4617bf1464e6f72746820424331621b80ec366b00621b00cb5f6b00f29401e17c"
+    + "afb5de",
+  finished: "85ad36a3d67ae256e88fff8287abfcfa1fc3e9163fe3cee4d018e68287abfcfa1f2fbd28ba139f35"
+    + "a11858825d4ece4f02008287abfcfa1f8ba1cee2909d099418b682b48f0fa083782f503bd8c643433920c04733"
+    + "621b80ec366b00a1046f15782ff4617bf14448696c6c43433920621b80ec366b00621b00cb5f6b0011b3d21d76"
+    + "5ac439",
+}
 
+const with_hidden_characters = OldJob {
+  flaw: "\u{200b}",
+  refusal: hidden,
+  unfinished: "86ad36a3d6d7df7ae256e88fff8287abfcfa1f9e7443e1411a55ce18928287abfcfa1f4dd7e2c571"
+    + "6f6495183e82df3087ab4355544300825d4ece4f01008287abfcfa1f45c7dbbec7cf591d188782b48f0fa08378"
+    + "2f503bd8c6424331c04733621b80ec366b00a1046f15782ff4617bf1484e6f727468e2808b424331621b80ec36"
+    + "6b00621b00cb5f6b00e4c6de14498f1d02",
+  finished: "86ad36a3d6d7df7ae256e88fff8287abfcfa1f71a3ac6270d5a96618ea8287abfcfa1f1e6e5a4677"
+    + "509cbd185a82df3087ab4355544300825d4ece4f02008287abfcfa1f145d319459dbd65318bc82b48f0fa08378"
+    + "2f503bd8c6454339e2808bc04733621b80ec366b00a1046f15782ff4617bf14448696c6c454339e2808b621b80"
+    + "ec366b00621b00cb5f6b0066c87d7574e6bb86",
+}
+
+// In these three files, each ~ stands for the flaw.
 const old_positions = """
   collar,time,latitude,longitude
-  C0 ,2027-01-02T00:00:00Z,0,0
+  C0~,2027-01-02T00:00:00Z,0,0
   C1,2027-01-02T00:00:00Z,0,0
 
   """
 
-const old_assignments = assignment_header
-  + "C0 ,2027-01-01T00:00:00Z,2027-02-01T00:00:00Z,Yard\n"
-  + "C1,2027-01-01T00:00:00Z,2027-02-01T00:00:00Z,North \n"
-  + "C9 ,2027-01-01T00:00:00Z,2027-02-01T00:00:00Z,Hill\n"
-
-const old_matches = """
-  collar,time,latitude,longitude,status,paddock,start,expiry
-  C0 ,2027-01-02T00:00:00Z,0,0,assigned,Yard,2027-01-01T00:00:00Z,2027-02-01T00:00:00Z
-  C1,2027-01-02T00:00:00Z,0,0,assigned,North ,2027-01-01T00:00:00Z,2027-02-01T00:00:00Z
+const old_assignments = """
+  collar,start,expiry,paddock
+  C0~,2027-01-01T00:00:00Z,2027-02-01T00:00:00Z,Yard
+  C1,2027-01-01T00:00:00Z,2027-02-01T00:00:00Z,North~
+  C9~,2027-01-01T00:00:00Z,2027-02-01T00:00:00Z,Hill
 
   """
 
-fn write_old_job(saved: Str, output_name: Str, records: Str) {
-  write_file("p.csv", old_positions)
-  write_file("a.csv", old_assignments)
+const old_matches = """
+  collar,time,latitude,longitude,status,paddock,start,expiry
+  C0~,2027-01-02T00:00:00Z,0,0,assigned,Yard,2027-01-01T00:00:00Z,2027-02-01T00:00:00Z
+  C1,2027-01-02T00:00:00Z,0,0,assigned,North~,2027-01-01T00:00:00Z,2027-02-01T00:00:00Z
+
+  """
+
+fn OldJob.flawed(self, file: Str) -> Text { file.replace("~", @flaw) }
+
+fn OldJob.write(self, is_finished: Bool) {
+  write_file("p.csv", @flawed(old_positions))
+  write_file("a.csv", @flawed(old_assignments))
+  saved = if is_finished { @finished } else { @unfinished }
   write_file("job/checkpoint", codec.from_hex(saved) else panic("it isn't hex"))
-  write_file(output_name, records)
+  if is_finished {
+    write_file("job/matches.csv", @flawed(old_matches))
+  } else {
+    write_file("job/matches.csv.partial", @flawed(old_matches.cut_text("C1,").0))
+  }
 }
 
-test "an old job keeps the stray spaces that it has taken, and takes no more" with scenarios {
+test "an old job keeps the flawed names that it has taken, and takes no more" with scenarios {
+  saved = each(with_stray_spaces, with_hidden_characters)
   with_tool(() => {
-    write_old_job(old_unfinished, "job/matches.csv.partial", old_matches.cut_text("C1,").0)
+    saved.write(is_finished: false)
     expect run_command(status).stdout == "unfinished: 1 joined, 1 assigned, 0 unassigned\n"
-    expect_stops(join, 1, "a.csv, line 4: collar: {stray_space}")
+    expect_stops(join, 1, "a.csv, line 4: collar: {saved.refusal}")
 
-    write_file("a.csv", old_assignments.replace("C9 ", "C9"))
-    expect_joins_to(old_matches, join)
+    write_file("a.csv", saved.flawed(old_assignments.replace("C9~", "C9")))
+    expect_joins_to(saved.flawed(old_matches), join)
   })
 }
 
-test "an old job that finished with stray spaces is still finished" with scenarios {
+test "an old job that finished with flawed names is still finished" with scenarios {
+  saved = each(with_stray_spaces, with_hidden_characters)
   with_tool(() => {
-    write_old_job(old_finished, "job/matches.csv", old_matches)
-    expect run_command(each(join, status)) == CommandResult { stdout: both_assigned }
-  })
-}
-
-// A later release saved these two for the same files, with a zero-width space for each stray one.
-const hidden_unfinished =
-  "86ad36a3d6d7df7ae256e88fff8287abfcfa1f9e7443e1411a55ce18928287abfcfa1f4dd7e2c5716f649518"
-    + "3e82df3087ab4355544300825d4ece4f01008287abfcfa1f45c7dbbec7cf591d188782b48f0fa083782f503b"
-    + "d8c6424331c04733621b80ec366b00a1046f15782ff4617bf1484e6f727468e2808b424331621b80ec366b00"
-    + "621b00cb5f6b00e4c6de14498f1d02"
-
-const hidden_finished =
-  "86ad36a3d6d7df7ae256e88fff8287abfcfa1f71a3ac6270d5a96618ea8287abfcfa1f1e6e5a4677509cbd18"
-    + "5a82df3087ab4355544300825d4ece4f02008287abfcfa1f145d319459dbd65318bc82b48f0fa083782f503b"
-    + "d8c6454339e2808bc04733621b80ec366b00a1046f15782ff4617bf14448696c6c454339e2808b621b80ec36"
-    + "6b00621b00cb5f6b0066c87d7574e6bb86"
-
-fn with_hidden_characters(file: Str) -> Text { file.replace(" ", "\u{200b}") }
-
-fn write_hidden_job(saved: Str, output_name: Str, records: Str) {
-  write_old_job(saved, output_name, with_hidden_characters(records))
-  write_file("p.csv", with_hidden_characters(old_positions))
-  write_file("a.csv", with_hidden_characters(old_assignments))
-}
-
-test "an old job keeps the hidden characters that it has taken, and takes no more" with scenarios {
-  with_tool(() => {
-    write_hidden_job(hidden_unfinished, "job/matches.csv.partial", old_matches.cut_text("C1,").0)
-    expect_stops(join, 1, "a.csv, line 4: collar: {hidden}")
-
-    write_file("a.csv", with_hidden_characters(old_assignments.replace("C9 ", "C9")))
-    expect_joins_to(with_hidden_characters(old_matches), join)
-  })
-}
-
-test "an old job that finished with hidden characters is still finished" with scenarios {
-  with_tool(() => {
-    write_hidden_job(hidden_finished, "job/matches.csv", old_matches)
+    saved.write(is_finished: true)
     expect run_command(each(join, status)) == CommandResult { stdout: both_assigned }
   })
 }
@@ -1061,12 +1055,7 @@ test "a job that was begun with other rules for its zone is refused" with scenar
 
 test "a job from before there were zones is in UTC" with scenarios {
   with_tool(() => {
-    if each(true, false) {
-      write_old_job(old_unfinished, "job/matches.csv.partial", old_matches.cut_text("C1,").0)
-    } else {
-      write_old_job(old_finished, "job/matches.csv", old_matches)
-    }
-
+    with_stray_spaces.write(is_finished: each(true, false))
     expect_cannot_resume("this job's times are in UTC, not Pacific/Auckland", join_in_auckland)
   })
 }
