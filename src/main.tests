@@ -1,81 +1,36 @@
 // These tests run the real main on a simulated machine.
 import codec
-import server/scenarios {
-  CommandResult, check_concurrent, main_host, power_loss, remove_file, read_file, read_file_bytes,
-  run_command, start_command, write_file,
-}
 import sim
-import ./checkpoint { Checkpoint, Counts }
+import server/scenarios {
+  CommandResult, check_concurrent, power_loss, read_file, read_file_bytes, remove_file, run_command,
+  start_command, write_file,
+}
+import ./checkpoint { Counts }
 import ./examples {
   Herd, Report, Stay, assignment_header, assignments_file, plain_output, position_header,
   positions_file,
 }
 import ./meddling { Edit, make_link, meddle_anywhere, meddle_at, move, open_files, stopped_by_edit }
-
-const join = "join --positions p.csv --assignments a.csv --job job"
-
-const status = "status --job job"
-
-const positions = """
-  collar,time,latitude,longitude
-  C1,2027-01-01T05:00:00Z,-43.51,172.61
-  C1,2027-01-02T21:00:00+12:00,-43.52,172.62
-  C1,2027-01-02T12:00:00Z,-43.53,172.63
-  C1,2027-02-01T00:00:00Z,-43.54,172.64
-  C3,2027-01-05T00:00:00.25Z,-43.55,172.65
-
-  """
-
-const assignments = """
-  collar,start,expiry,paddock
-  C1,2027-01-01T06:00:00Z,2027-02-01T00:00:00Z,North
-  C1,2027-01-02T08:00:00Z,2027-01-02T12:00:00Z,"Yard, east"
-  C2,2027-01-01T00:00:00Z,2027-02-01T00:00:00Z,Creek
-  C3,2027-01-01T00:00:00Z,9999-12-31T23:59:59Z,Hill
-  C4,2027-01-01T00:00:00Z,2027-02-01T00:00:00Z,Creek
-
-  """
-
-const matches = """
-  collar,time,latitude,longitude,status,paddock,start,expiry
-  C1,2027-01-01T05:00:00Z,-43.51,172.61,unassigned,,,
-  C1,2027-01-02T09:00:00Z,-43.52,172.62,assigned,"Yard, east",2027-01-02T08:00:00Z,2027-01-02T12:00:00Z
-  C1,2027-01-02T12:00:00Z,-43.53,172.63,assigned,North,2027-01-01T06:00:00Z,2027-02-01T00:00:00Z
-  C1,2027-02-01T00:00:00Z,-43.54,172.64,unassigned,,,
-  C3,2027-01-05T00:00:00.25Z,-43.55,172.65,assigned,Hill,2027-01-01T00:00:00Z,9999-12-31T23:59:59Z
-
-  """
-
-const finished = "finished: 5 joined, 3 assigned, 2 unassigned\n"
-
-fn with_tool(scene: fn()) {
-  scenarios.run(
-    main,
-    autostart: false,
-    files: [("p.csv", positions), ("a.csv", assignments)],
-    scene,
-  )
+import ./sample_job {
+  assignments, both_assigned, cut_warning, expect_cannot_resume, expect_consistent, expect_finishes,
+  expect_joins_to, expect_stops, finished, hidden, job_files, join, join_in_auckland, join_while,
+  matches, month_in_north, no_output, partial_output, positions, run_with_faults, saved_progress,
+  status, stop_partway, stray_space, two_positions, warnings_due, whole_disk, with_sample,
 }
 
-// For prepare.tests, which starts with an empty disk.
-pub fn with_program(scene: fn()) { scenarios.run(main, autostart: false, scene) }
-
-fn expect_finishes(command: Str) {
-  expect run_command(command) == CommandResult { stdout: finished }
-  expect read_file("job/matches.csv") == matches
+// Only this file can see `main`, so the other tests start their machines through these two.
+pub fn with_files(files: [(Str, [u8])], scene: fn()) {
+  scenarios.run(main, autostart: false, files: files, scene)
 }
 
-fn expect_stops(command: Str, exit_code: Int, message: Str) {
-  expect run_command(command) == CommandResult { exit_code, stderr: "collars: {message}\n" }
-  expect read_file("job/matches.csv") is none
-}
+pub fn with_empty_disk(scene: fn()) { with_files([], scene) }
 
-test "joins two files" with scenarios { with_tool(() => expect_finishes(join)) }
+test "joins two files" with scenarios { with_sample(() => expect_finishes(join)) }
 
 test "matches a plain join" (stays: List<Stay>, reports: List<Report>) with scenarios {
   all_positions = examples.sorted_positions(reports)
   all_assignments = examples.sorted_assignments(stays)
-  with_tool(() => {
+  with_sample(() => {
     write_file("p.csv", positions_file(all_positions))
     write_file("a.csv", assignments_file(all_assignments))
     expect run_command(join).exit_code == 0
@@ -93,7 +48,7 @@ fn records_for(position_lines: [Text], assignment_lines: [Text]) -> List<Text> {
 
 test "names and coordinates are taken exactly as written" with scenarios {
   (start, expiry) = ("2027-01-01T00:00:00Z", "2027-02-01T00:00:00Z")
-  with_tool(() => {
+  with_sample(() => {
     found = records_for(
       ["C1,{start},-90,180.0", "Cow 1,{start},+9e1,-180", "c1,{start},.50,007"],
       ["C1,{start},{expiry},=North"],
@@ -106,26 +61,9 @@ test "names and coordinates are taken exactly as written" with scenarios {
   })
 }
 
-const two_positions = """
-  collar,time,latitude,longitude
-  C1,2027-01-02T09:00:00Z,-43.52,172.62
-  C1,2027-01-02T12:00:00Z,-43.53,172.63
-
-  """
-
-const month_in_north = """
-  collar,start,expiry,paddock
-  C1,2027-01-01T00:00:00Z,2027-02-01T00:00:00Z,North
-
-  """
-
-const both_assigned = "finished: 2 joined, 2 assigned, 0 unassigned\n"
-
-const stray_space = "can't begin or end with a space, a tab or a no-break space"
-
 test "a collar with a stray space stops the join until it's mended" with scenarios {
   morning = "2027-01-02T08:00:00Z,2027-01-02T12:00:00Z,Yard\n"
-  with_tool(() => {
+  with_sample(() => {
     write_file("p.csv", two_positions)
     write_file("a.csv", "{month_in_north}C1 ,{morning}")
     expect_stops(join, 1, "a.csv, line 3: collar: {stray_space}")
@@ -143,15 +81,13 @@ test "a stray space stops the join even inside quotes, or where no position meet
     ("p.csv", two_positions.replace("C1", "\"\tC1\""), "line 2: collar"),
     ("a.csv", month_in_north + unused, "line 3: paddock"),
   )
-  with_tool(() => {
+  with_sample(() => {
     write_file("p.csv", two_positions)
     write_file("a.csv", month_in_north)
     write_file(name, contents)
     expect_stops(join, 1, "{name}, {place}: {stray_space}")
   })
 }
-
-const hidden = "can't contain a hidden character"
 
 test "a hidden character in a name stops both commands" with scenarios {
   south = "C2,2027-01-01T00:00:00Z,2027-02-01T00:00:00Z,\"Sou\u{200b}th\"\n"
@@ -165,7 +101,7 @@ test "a hidden character in a name stops both commands" with scenarios {
     ),
     ("assignments", "a.csv", month_in_north + south, "line 3: paddock"),
   )
-  with_tool(() => {
+  with_sample(() => {
     write_file(name, contents)
     expect_stops(join, 1, "{name}, {place}: {hidden}")
     prepared = run_command("prepare {kind} --into out.csv {name}")
@@ -176,7 +112,7 @@ test "a hidden character in a name stops both commands" with scenarios {
 
 test "a tab inside a name stays, and other columns may have hidden characters" with scenarios {
   month = "2027-01-01T00:00:00Z,2027-02-01T00:00:00Z"
-  with_tool(() => {
+  with_sample(() => {
     write_file("p.csv", two_positions)
     write_file(
       "a.csv",
@@ -191,7 +127,7 @@ test "a tab inside a name stays, and other columns may have hidden characters" w
 }
 
 test "spaces inside a name stay, and other columns aren't judged" with scenarios {
-  with_tool(() => {
+  with_sample(() => {
     write_file(
       "p.csv",
       "collar,time,latitude,longitude,note\n"
@@ -206,12 +142,8 @@ test "spaces inside a name stay, and other columns aren't judged" with scenarios
   })
 }
 
-pub fn cut_warning(name: Str) -> Text {
-  "collars: {name}: the last line has no ending, so check that the file wasn't cut short\n"
-}
-
 test "assignments that end in the middle of a paddock are joined with a warning" with scenarios {
-  with_tool(() => {
+  with_sample(() => {
     write_file("p.csv", two_positions)
     write_file("a.csv", month_in_north.replace("North\n", "Nor"))
     expect run_command(join)
@@ -220,18 +152,12 @@ test "assignments that end in the middle of a paddock are joined with a warning"
   })
 }
 
-// What a join of the two inputs has to write to standard error, if it exits with 0.
-fn warnings_due() -> Text {
-  unended = ["p.csv", "a.csv"].filter(name => read_file_bytes(name)?.last() != '\n')
-  unended.map(cut_warning).join("")
-}
-
 test "wherever the inputs are cut, each join that finishes warns of those that end mid-line" (
   herd: Herd,
   lost: [u8; 2],
 ) with scenarios {
   (all_positions, all_assignments) = (herd.positions_file(), herd.assignments_file())
-  with_tool(() => {
+  with_sample(() => {
     // Most longer cuts would leave a bad line.
     write_file("p.csv", all_positions.bytes[..all_positions.size - Int(lost[0]) % 8])
     write_file("a.csv", all_assignments.bytes[..all_assignments.size - Int(lost[1]) % 8])
@@ -248,7 +174,7 @@ test "wherever the inputs are cut, each join that finishes warns of those that e
 
 test "each input is warned of by itself, even if it's just a header" with scenarios {
   endings = ["", "\n", "\r\n", "\n\n"]
-  with_tool(() => {
+  with_sample(() => {
     write_file("p.csv", position_header.trim() + each(endings))
     write_file("a.csv", assignment_header.trim() + each(endings))
     stdout = "finished: 0 joined, 0 assigned, 0 unassigned\n"
@@ -263,7 +189,7 @@ test "each input is warned of by itself, even if it's just a header" with scenar
 test "times are compared to the nanosecond, in any year" with scenarios {
   (first, last) = ("0000-01-01T00:00:00Z", "9999-12-31T23:59:59.999999999Z")
   (start, expiry) = ("2017-01-01T00:00:00.000000001Z", "2017-01-01T00:00:00.000000002Z")
-  with_tool(() => {
+  with_sample(() => {
     found = records_for(
       [first, "2016-12-31T23:59:60Z", "2017-01-01T00:00:00.0000000019Z", expiry, last].map(
         time => "A,{time},0,0"
@@ -281,7 +207,7 @@ test "times are compared to the nanosecond, in any year" with scenarios {
 }
 
 test "an unsorted position stops the join" with scenarios {
-  with_tool(() => {
+  with_sample(() => {
     write_file("p.csv", positions + "C3,2027-01-04T00:00:00Z,0,0\n")
     reached = "collar C3 at 2027-01-05T00:00:00.25Z"
     expect_stops(join, 1, "p.csv, line 7: out of order: the join has already reached {reached}")
@@ -289,7 +215,7 @@ test "an unsorted position stops the join" with scenarios {
 }
 
 test "an unsorted assignment stops the join, even after the last position" with scenarios {
-  with_tool(() => {
+  with_sample(() => {
     write_file("a.csv", assignments + "C1,2027-01-01T00:00:00Z,2027-03-01T00:00:00Z,Late\n")
     reached = "collar C4 at 2027-01-01T00:00:00Z"
     expect_stops(join, 1, "a.csv, line 7: out of order: the join has already reached {reached}")
@@ -297,37 +223,17 @@ test "an unsorted assignment stops the join, even after the last position" with 
 }
 
 test "a missing file or option is reported" with scenarios {
-  with_tool(() => {
+  with_sample(() => {
     expect_stops(join.replace("a.csv", "x"), 2, "x: no such file or folder")
     expect run_command("join --job job").exit_code == 2
     expect run_command("{join} --save-every 0").exit_code == 2
   })
 }
 
-fn saved_progress() -> Checkpoint {
-  saved = read_file_bytes("job/checkpoint") else return checkpoint.beginning()
-  checkpoint.decode(saved) else panic("the checkpoint is damaged")
-}
-
-// Whatever has happened, the checkpoint is whole, and the output has what it counts.
-fn expect_consistent(whole: Str) {
-  expect read_file("job/matches.csv") is none or read_file("job/matches.csv") == whole
-  progress = saved_progress()
-  kept = whole.bytes[..progress.output.size]
-  found = read_file_bytes("job/matches.csv") else read_file_bytes("job/matches.csv.partial") else []
-  expect found.starts_with(kept)
-  expect progress.counts == examples.counts_in(kept)
-}
-
-// The second run is the recovery, which may fail too.
-fn run_with_faults(first: Str, recovery: Str) {
-  simulate(() => if run_command(first).exit_code != 0 { _ = run_command(recovery) })
-}
-
 test "whatever fails, running it again gives the same file" with scenarios {
   set_time_limit(120s)
   command = "{join} --save-every {each(1, 4)}"
-  with_tool(() => {
+  with_sample(() => {
     run_with_faults(command, command)
     expect_consistent(matches)
     expect_finishes(command)
@@ -337,14 +243,6 @@ test "whatever fails, running it again gives the same file" with scenarios {
   })
 }
 
-// Runs the job to its end, and expects its output to outlast a power cut.
-fn expect_joins_to(whole: Str, command: Str) {
-  stdout = "finished: {examples.counts_in(whole).summary()}\n"
-  expect run_command(command) == CommandResult { stdout, stderr: warnings_due() }
-  power_loss()
-  expect read_file("job/matches.csv") == whole
-}
-
 type SmallInterval = Int where 1 <= it <= 5
 
 test "whatever fails, drawn inputs give the plain join" (herd: Herd, intervals: [SmallInterval; 3])
@@ -352,7 +250,7 @@ test "whatever fails, drawn inputs give the plain join" (herd: Herd, intervals: 
   set_time_limit(120s)
   commands = intervals.map(interval => "{join} --save-every {interval}")
   whole = herd.plain_output()
-  with_tool(() => {
+  with_sample(() => {
     write_file("p.csv", herd.positions_file())
     write_file("a.csv", herd.assignments_file())
     run_with_faults(commands[0], commands[1])
@@ -375,7 +273,7 @@ fn write_long_records(last_line: Str = "") -> Text {
 }
 
 test "records that were flushed after the last checkpoint aren't repeated" with scenarios {
-  with_tool(() => {
+  with_sample(() => {
     whole = write_long_records("bad\n")
     expect run_command(join_long_records).exit_code == 1
     expect saved_progress().counts.assigned == 6
@@ -389,7 +287,7 @@ test "records that were flushed after the last checkpoint aren't repeated" with 
 
 test "whatever fails, an output that's flushed between checkpoints is the same" with scenarios {
   set_time_limit(120s)
-  with_tool(() => {
+  with_sample(() => {
     whole = write_long_records()
     run_with_faults(join_long_records, join_long_records)
     expect_consistent(whole)
@@ -397,21 +295,9 @@ test "whatever fails, an output that's flushed between checkpoints is the same" 
   })
 }
 
-// Leaves a job with a checkpoint after the second position, and torn bytes after its record.
-fn stop_partway(command: Str = join) {
-  write_file("p.csv", positions.replace("-43.54", "south"))
-  expect run_command("{command} --save-every 1").exit_code == 1
-  write_file("p.csv", positions)
-  write_file("job/matches.csv.partial", partial_output() + "C1,2027-0".repeat(100))
-}
-
-fn partial_output() -> Text {
-  read_file("job/matches.csv.partial") else panic("there's no output")
-}
-
 test "a job goes on once its bad line is mended, and an older assignment still applies"
     with scenarios {
-  with_tool(() => {
+  with_sample(() => {
     stop_partway()
     expect partial_output().contains("Yard") and not partial_output().contains("North")
     expect_finishes(join)
@@ -421,7 +307,7 @@ test "a job goes on once its bad line is mended, and an older assignment still a
 test "whatever fails, progress that was saved isn't lost" with scenarios {
   set_time_limit(120s)
   command = "{join} --save-every 2"
-  with_tool(() => {
+  with_sample(() => {
     stop_partway()
     earlier = saved_progress()
     run_with_faults(command, command)
@@ -434,7 +320,7 @@ test "whatever fails, progress that was saved isn't lost" with scenarios {
 }
 
 test "an unfinished job's inputs may be moved" with scenarios {
-  with_tool(() => {
+  with_sample(() => {
     stop_partway()
     for (name, contents) in [("p.csv", positions), ("a.csv", assignments)] {
       write_file("moved-{name}", contents)
@@ -516,7 +402,7 @@ fn OldJob.write(self, is_finished: Bool) {
 
 test "an old job keeps the flawed names that it has taken, and takes no more" with scenarios {
   saved = each(with_stray_spaces, with_hidden_characters)
-  with_tool(() => {
+  with_sample(() => {
     saved.write(is_finished: false)
     expect run_command(status).stdout == "unfinished: 1 joined, 1 assigned, 0 unassigned\n"
     expect_stops(join, 1, "a.csv, line 4: collar: {saved.refusal}")
@@ -528,21 +414,21 @@ test "an old job keeps the flawed names that it has taken, and takes no more" wi
 
 test "an old job that finished with flawed names is still finished" with scenarios {
   saved = each(with_stray_spaces, with_hidden_characters)
-  with_tool(() => {
+  with_sample(() => {
     saved.write(is_finished: true)
     expect run_command(each(join, status)) == CommandResult { stdout: both_assigned }
   })
 }
 
 test "an output with no checkpoint is started again" with scenarios {
-  with_tool(() => {
+  with_sample(() => {
     write_file("job/matches.csv.partial", matches.repeat(2))
     expect_finishes(join)
   })
 }
 
 test "running a finished job again changes nothing" with scenarios {
-  with_tool(() => {
+  with_sample(() => {
     expect_finishes(join)
     saved = read_file_bytes("job/checkpoint")
     expect_finishes(join)
@@ -552,7 +438,7 @@ test "running a finished job again changes nothing" with scenarios {
 }
 
 test "two joins at once act as if one ran after the other" with scenarios {
-  with_tool(() => {
+  with_sample(() => {
     write_file("other.csv", assignments.replace("North", "South"))
     first = "{join} --save-every 4"
     second = each(copy join, join.replace("a.csv", "other.csv"))
@@ -560,22 +446,12 @@ test "two joins at once act as if one ran after the other" with scenarios {
   })
 }
 
-const job_files = ["job/checkpoint", "job/matches.csv.partial", "job/matches.csv"]
-
-// Expects the job to be refused, and left exactly as it was.
-fn expect_cannot_resume(reason: Str, command: Str = join) {
-  before = job_files.map(name => read_file_bytes(name))
-  stderr = "collars: {reason}. To start over, use a new job folder\n"
-  expect run_command(command) == CommandResult { exit_code: 3, stderr }
-  expect job_files.map(name => read_file_bytes(name)) == before
-}
-
 test "an input that changed before the saved place is refused until it's put back" with scenarios {
   (name, original, changed) = each(
     ("p.csv", positions, positions.replace("-43.51", "-43.59")),
     ("a.csv", assignments, assignments.replace("North", "South")),
   )
-  with_tool(() => {
+  with_sample(() => {
     if each(true, false) { stop_partway() } else { expect_finishes(join) }
     write_file(name, changed)
     expect_cannot_resume("{name} isn't the file that this job joined")
@@ -585,7 +461,7 @@ test "an input that changed before the saved place is refused until it's put bac
 }
 
 test "an assignment that's added too late for a saved record is refused" with scenarios {
-  with_tool(() => {
+  with_sample(() => {
     stop_partway()
     late = "C1,2027-01-02T09:00:00Z,2027-01-03T00:00:00Z,Late\n"
     write_file("a.csv", assignments.replace("C2,", late + "C2,"))
@@ -604,7 +480,7 @@ test "an unsorted line that waits at the checkpoint is still blamed, and can be 
       "C4 at 2027-01-01T00:00:00Z",
     ),
   )
-  with_tool(() => {
+  with_sample(() => {
     write_file(name, original + unsorted)
     message = "{name}, line 7: out of order: the join has already reached collar {reached}"
     for _ in 0..2 { expect_stops("{join} --save-every 1", 1, message) }
@@ -614,7 +490,7 @@ test "an unsorted line that waits at the checkpoint is still blamed, and can be 
 }
 
 test "a file that's sorted once its typo is mended isn't called out of order" with scenarios {
-  with_tool(() => {
+  with_sample(() => {
     // While the mistyped position waits, the join takes every assignment, and saves that.
     write_file("p.csv", positions.replace("C1,2027-01-02T12", "C9,2027-01-02T12"))
     expect run_command("{join} --save-every 7").exit_code == 1
@@ -628,7 +504,7 @@ test "a finished job doesn't pass for the join of longer inputs" with scenarios 
     ("p.csv", positions + "C9,2027-01-01T00:00:00Z,0,0\n"),
     ("a.csv", assignments + "C9,2027-01-01T00:00:00Z,2027-01-02T00:00:00Z,North\n"),
   )
-  with_tool(() => {
+  with_sample(() => {
     expect_finishes(join)
     write_file(name, longer)
     expect_cannot_resume("{name} isn't the file that this job joined")
@@ -637,19 +513,16 @@ test "a finished job doesn't pass for the join of longer inputs" with scenarios 
 
 test "a damaged output isn't built on" with scenarios {
   name = "job/matches.csv.partial"
-  with_tool(() => {
+  with_sample(() => {
     stop_partway()
     write_file(name, each(partial_output().replace("Yard", "Yurt"), "collar"))
     expect_cannot_resume("{name} isn't the file that this job wrote")
   })
 }
 
-const no_output =
-  "job has neither matches.csv nor matches.csv.partial. " + "Put it back, or use a new job folder"
-
 test "an output that was moved away is called missing until it's put back" with scenarios {
   name = each("job/matches.csv", "job/matches.csv.partial")
-  with_tool(() => {
+  with_sample(() => {
     if name == "job/matches.csv" { expect_finishes(join) } else { stop_partway() }
     (saved, records) = (read_file_bytes("job/checkpoint"), read_file(name) else "")
     remove_file(name)
@@ -662,7 +535,7 @@ test "an output that was moved away is called missing until it's put back" with 
 }
 
 test "a finished output that was edited isn't called finished" with scenarios {
-  with_tool(() => {
+  with_sample(() => {
     expect_finishes(join)
     write_file("job/matches.csv", each(matches.replace("Hill", "Hull"), matches + "more\n"))
     expect_cannot_resume("job/matches.csv isn't the file that this job wrote")
@@ -670,20 +543,10 @@ test "a finished output that was edited isn't called finished" with scenarios {
   })
 }
 
-// Runs a join, and calls `meddle` partway through, once the first record has been saved.
-fn join_while(meddle: fn()) -> CommandResult {
-  meddle_at(
-    "{join} --save-every 1",
-    operation: 55,
-    is_the_moment: () => saved_progress().counts == Counts { unassigned: 1 },
-    meddle,
-  )
-}
-
 test "an output that's damaged while the join runs never gets its final name" with scenarios {
   name = "job/matches.csv.partial"
   damaged = each("", matches.replace("-43.51", "-43.59"), matches + "more\n")
-  with_tool(() => {
+  with_sample(() => {
     reason = "{name} isn't the file that this job wrote. To start over, use a new job folder"
     expect join_while(() => write_file(name, damaged))
       == CommandResult { exit_code: 3, stderr: "collars: {reason}\n" }
@@ -694,7 +557,7 @@ test "an output that's damaged while the join runs never gets its final name" wi
 test "an input that's written to while the join runs stops it, and no more is saved"
     with scenarios {
   (name, longer) = each(("p.csv", positions + "\n"), ("a.csv", assignments + "\n"))
-  with_tool(() => {
+  with_sample(() => {
     expect join_while(() => write_file(name, longer)) == stopped_by_edit(name)
     expect read_file("job/matches.csv") is none
     expect saved_progress().counts == Counts { unassigned: 1 }
@@ -704,7 +567,7 @@ test "an input that's written to while the join runs stops it, and no more is sa
 
 test "a join doesn't finish with a paddock that was corrected while it ran" with scenarios {
   how = each(Edit.replace, Edit.keep_times)
-  with_tool(() => {
+  with_sample(() => {
     expect join_while(() => how.apply("a.csv", assignments.replace("North", "South")))
       == stopped_by_edit("a.csv")
     expect read_file("job/matches.csv") is none
@@ -712,7 +575,7 @@ test "a join doesn't finish with a paddock that was corrected while it ran" with
 }
 
 test "a good line isn't blamed when its file is rewritten while the join runs" with scenarios {
-  with_tool(() => {
+  with_sample(() => {
     // Both inputs are open, and there's no output yet, so it has read only their first records.
     result = meddle_at(
       join,
@@ -731,7 +594,7 @@ test "however and whenever an input changes, a join finishes only with what it h
     each(("p.csv", positions, "-43.51", "-43.59"), ("a.csv", assignments, "North", "South"))
   how = each(Edit.all)
   corrected = if how is :keep_times { "{now}" } else { now + each("", "000") }
-  with_tool(() => {
+  with_sample(() => {
     (result, paused) = meddle_anywhere("{join} --save-every 6", limit: 100, pause => {
       // Once the last checkpoint is saved, an edit counts as coming after the job.
       if saved_progress().assignments.size == assignments.size { return none }
@@ -753,14 +616,14 @@ test "however and whenever an input changes, a join finishes only with what it h
 }
 
 test "a second run is turned away, and doesn't disturb the first" with scenarios {
-  with_tool(() => {
+  with_sample(() => {
     expect join_while(() => expect_stops(join, 4, "this job is already running")).exit_code == 0
     expect read_file("job/matches.csv") == matches
   })
 }
 
 test "a matches.csv that appears while the join runs isn't replaced" with scenarios {
-  with_tool(() => {
+  with_sample(() => {
     expect join_while(() => write_file("job/matches.csv", "my own notes")).exit_code == 2
     expect read_file("job/matches.csv") == "my own notes"
     remove_file("job/matches.csv")
@@ -769,7 +632,7 @@ test "a matches.csv that appears while the join runs isn't replaced" with scenar
 }
 
 test "a damaged checkpoint, or someone else's matches.csv, is left alone" with scenarios {
-  with_tool(() => {
+  with_sample(() => {
     write_file(each("job/checkpoint", "job/matches.csv"), "my own notes")
     expect_cannot_resume("job/checkpoint is missing or damaged")
   })
@@ -777,7 +640,7 @@ test "a damaged checkpoint, or someone else's matches.csv, is left alone" with s
 
 test "an input is never overwritten" with scenarios {
   name = "job/matches.csv.partial"
-  with_tool(() => {
+  with_sample(() => {
     write_file(name, positions)
     expect_stops(
       join.replace("p.csv", name),
@@ -789,7 +652,7 @@ test "an input is never overwritten" with scenarios {
 }
 
 test "status says what has been saved" with scenarios {
-  with_tool(() => {
+  with_sample(() => {
     expect_stops(status, 2, "job: no such file or folder")
     stop_partway()
     expect run_command(status).stdout == "unfinished: 2 joined, 1 assigned, 1 unassigned\n"
@@ -800,7 +663,7 @@ test "status says what has been saved" with scenarios {
 
 test "status says that the wrong folder has no job in it, and join can start one there"
     with scenarios {
-  with_tool(() => {
+  with_sample(() => {
     write_file("photos/notes.txt", "calving\n")
     expect_stops("status --job photos", 2, "photos has no job in it")
     expect run_command(join.replace("--job job", "--job photos")).stdout == finished
@@ -809,7 +672,7 @@ test "status says that the wrong folder has no job in it, and join can start one
 }
 
 test "a folder with only an unfinished output is a job that has saved nothing" with scenarios {
-  with_tool(() => {
+  with_sample(() => {
     write_file("job/matches.csv.partial", "collar,ti")
     stdout = "unfinished: 0 joined, 0 assigned, 0 unassigned\n"
     expect run_command(status) == CommandResult { stdout }
@@ -817,7 +680,7 @@ test "a folder with only an unfinished output is a job that has saved nothing" w
 }
 
 test "status can be asked while a join runs" with scenarios {
-  with_tool(() => {
+  with_sample(() => {
     stop_partway()
     running = simulate(only: [], () => {
       process = start_command("{join} --save-every 2")
@@ -851,7 +714,7 @@ type Stop = kill | power_cut
 test "wherever a join has got to or was stopped, its output is called missing only once it's moved"
     with scenarios {
   stop = each(Stop.all)
-  with_tool(() => {
+  with_sample(() => {
     write_file("job/notes.txt", "calving\n")
     (_, while_running) = meddle_anywhere("{join} --save-every 6", limit: 100, pause => {
       answer = run_command(status)
@@ -891,7 +754,7 @@ fn Milestone.reach(self) {
 test "a job that moves on while status looks at it isn't called missing or damaged" with scenarios {
   (from, to) = (each(Milestone.all), each(Milestone.all))
   if Int(to) <= Int(from) { return }
-  with_tool(() => {
+  with_sample(() => {
     from.reach()
     earlier = status_due()
     (answer, _) = meddle_anywhere(status, limit: 20, _ => to.reach())
@@ -902,15 +765,13 @@ test "a job that moves on while status looks at it isn't called missing or damag
 
 test "progress is saved, less and less often, while assignments nest deeper" with scenarios {
   nested = List.filled_by(100, i => examples.assignment("C0", i, 1000 - i, "North"))
-  with_tool(() => {
+  with_sample(() => {
     write_file("a.csv", assignments_file(nested) + "bad\n")
     expect run_command("{join} --save-every 1").exit_code == 1
     saved = checkpoint.decode(read_file_bytes("job/checkpoint") else [])
     expect saved?.joiner.held_count() == 94  // The next batch would have ended at 103.
   })
 }
-
-const join_in_auckland = "{join} --zone Pacific/Auckland"
 
 const autumn_positions = """
   collar,time,latitude,longitude
@@ -932,7 +793,7 @@ fn records_in(zone: Str, summary: Str) -> List<Text> {
 
 test "each time has the offset of its own instant, and prepares back to the input" with scenarios {
   north = "assigned,North,2027-04-01T00:00:00+13:00,2027-05-01T00:00:00+12:00"
-  with_tool(() => {
+  with_sample(() => {
     write_file("p.csv", autumn_positions)
     write_file("a.csv", assignment_header + april_in_north)
     expect records_in("Pacific/Auckland", "3 joined, 2 assigned, 1 unassigned") == [
@@ -950,7 +811,7 @@ test "each time has the offset of its own instant, and prepares back to the inpu
 test "a clock time that comes twice is matched by its instant" with scenarios {
   (first, second) =
     ("C1,2027-11-07T01:30:00-06:00,40.1,-105.2", "C1,2027-11-07T01:30:00-07:00,40.2,-105.3")
-  with_tool(() => {
+  with_sample(() => {
     write_file("p.csv", "{position_header}{first}\n{second}\n")
     write_file("a.csv", assignment_header + "C1,2027-11-07T07:00:00Z,2027-11-07T08:00:00Z,Creek\n")
     expect records_in("America/Denver", "2 joined, 1 assigned, 1 unassigned") == [
@@ -962,7 +823,7 @@ test "a clock time that comes twice is matched by its instant" with scenarios {
 
 test "times that can't be written as local ones stay in UTC" with scenarios {
   always = "1800-01-01T00:00:00Z,9999-12-31T23:59:59Z"
-  with_tool(() => {
+  with_sample(() => {
     write_file("p.csv", "{position_header}C1,2027-01-02T09:00:00Z,-43.52,172.62\n")
     write_file("a.csv", assignment_header + "C1,{always},Home\n")
     expect records_in("Pacific/Auckland", "1 joined, 1 assigned, 0 unassigned")
@@ -975,7 +836,7 @@ test "times that can't be written as local ones stay in UTC" with scenarios {
 test "an unknown zone is refused before anything is created or changed" with scenarios {
   (misspelled, message) =
     ("{join} --zone Pacific/Aukland", "Pacific/Aukland isn't a known time zone")
-  with_tool(() => {
+  with_sample(() => {
     expect_stops(misspelled, 2, message)
     expect_stops(status, 2, "job: no such file or folder")
 
@@ -987,7 +848,7 @@ test "an unknown zone is refused before anything is created or changed" with sce
 }
 
 test "a time in an input needs its own offset, even with a zone" with scenarios {
-  with_tool(() => {
+  with_sample(() => {
     write_file("p.csv", "{position_header}C1,2027-01-02T09:00:00,-43.52,172.62\n")
     write_file("a.csv", month_in_north)
     refused = run_command(join_in_auckland)
@@ -1018,7 +879,7 @@ test "a job only goes on, or counts as finished, in its own zone" with scenarios
     ),
     (join, "UTC", matches, join_in_auckland, "Pacific/Auckland"),
   )
-  with_tool(() => {
+  with_sample(() => {
     if each(true, false) { stop_partway(command) } else { expect_joins_to(whole, command) }
     expect_cannot_resume("this job's times are in {zone}, not {other_zone}", other_command)
     expect run_command(status).exit_code == 0
@@ -1032,7 +893,7 @@ test "a job goes on under another name for its zone" with scenarios {
     (join, "UTC", matches),
     (join, "Etc/GMT", matches),
   )
-  with_tool(() => {
+  with_sample(() => {
     stop_partway(command)
     expect_joins_to(whole, "{join} --zone {other_name}")
     expect_joins_to(whole, command)
@@ -1040,7 +901,7 @@ test "a job goes on under another name for its zone" with scenarios {
 }
 
 test "a job that was begun with other rules for its zone is refused" with scenarios {
-  with_tool(() => {
+  with_sample(() => {
     stop_partway(join_in_auckland)
     var progress = saved_progress()
     progress.zone.checksum ^= 1
@@ -1054,7 +915,7 @@ test "a job that was begun with other rules for its zone is refused" with scenar
 }
 
 test "a job from before there were zones is in UTC" with scenarios {
-  with_tool(() => {
+  with_sample(() => {
     with_stray_spaces.write(is_finished: each(true, false))
     expect_cannot_resume("this job's times are in UTC, not Pacific/Auckland", join_in_auckland)
   })
@@ -1063,7 +924,7 @@ test "a job from before there were zones is in UTC" with scenarios {
 test "whatever fails, a job that's run again in another zone never mixes the two" with scenarios {
   set_time_limit(120s)
   (first, second) = ("{join_in_auckland} --save-every 4", "{join} --save-every 4")
-  with_tool(() => {
+  with_sample(() => {
     run_with_faults(first, second)
     (command, whole) = if saved_progress().zone.name == "UTC" {
       (second, matches)
@@ -1077,14 +938,9 @@ test "whatever fails, a job that's run again in another zone never mixes the two
 }
 
 test "two joins at once in different zones act as if one ran after the other" with scenarios {
-  with_tool(() => {
+  with_sample(() => {
     check_concurrent("{join_in_auckland} --save-every 4", join, busy: ["already running"])
   })
-}
-
-// Every file and folder on the disk.
-fn whole_disk() -> (Map<Text, List<u8>>, Map<Text, Bool>) {
-  main_host().edit_disk(disk => (copy disk.files, copy disk.folders))
 }
 
 fn expect_given_twice(option: Str, command: Str) {
@@ -1095,7 +951,7 @@ fn expect_given_twice(option: Str, command: Str) {
 }
 
 test "a second file of assignments doesn't take the place of the first" with scenarios {
-  with_tool(() => {
+  with_sample(() => {
     write_file("fix.csv", month_in_north.replace("C1", "C3"))
     expect_given_twice(
       "--assignments",
@@ -1114,7 +970,7 @@ test "no option of any command can be given twice, however it's written" with sc
   given = options.split(',').list()
   (option, some(value)) = given[each(0..given.size)].cut(' ') else panic("it has a value")
   first = options.replace(" ", each(" ", "=")).replace(",", " ")
-  with_tool(() => {
+  with_sample(() => {
     // So an option that's added later has to be added here.
     expect run_command("{command} --help").stdout.count("\n  --") == given.size
     expect_given_twice(option, "{command} {first} {option}{each(" ", "=")}{value}{each("", "0")}")
@@ -1123,7 +979,7 @@ test "no option of any command can be given twice, however it's written" with sc
 
 test "a job's folder is the same however its path ends" with scenarios {
   folder = each("job", "./job") + each("/", "/.", "/./", "/./.", "//.")
-  with_tool(() => {
+  with_sample(() => {
     if each(true, false) { stop_partway() }
     expect_joins_to(matches, join.replace("--job job", "--job {folder}"))
     expect run_command("status --job {folder}") == CommandResult { stdout: finished }
@@ -1131,7 +987,7 @@ test "a job's folder is the same however its path ends" with scenarios {
 }
 
 test "a job can be in the current folder, by any name" with scenarios {
-  with_tool(() => {
+  with_sample(() => {
     command = join.replace("--job job", "--job {each(".", "./.", "/here/.")}")
     expect run_command(command) == CommandResult { stdout: finished }
     expect read_file("matches.csv") == matches
@@ -1141,7 +997,7 @@ test "a job can be in the current folder, by any name" with scenarios {
 const other_join = "join --positions other.csv --assignments a.csv --job job"
 
 test "a join whose folder is renamed leaves the next job of that name alone" with scenarios {
-  with_tool(() => {
+  with_sample(() => {
     write_file("other.csv", two_positions)
     first = join_while(() => {
       move("job", "old")
@@ -1164,7 +1020,7 @@ fn files_in_job() -> Map<Text, List<u8>> {
 test "whenever its folder is moved, a join changes nothing in the next job of that name"
     with scenarios {
   (is_resumed, next_is_finished) = (each(true, false), each(true, false))
-  with_tool(() => {
+  with_sample(() => {
     if is_resumed { stop_partway() } else { write_file("job/notes.txt", "calving\n") }
     write_file("other.csv", two_positions + if next_is_finished { "" } else { "bad\n" })
     (first, next_job) = meddle_anywhere("{join} --save-every 6", limit: 130, _ => {
@@ -1190,7 +1046,7 @@ test "whenever its folder is moved, a join changes nothing in the next job of th
 
 test "whenever its folder is moved, status answers for one job or the other" with scenarios {
   from = each(Milestone.checkpoint, Milestone.end)
-  with_tool(() => {
+  with_sample(() => {
     from.reach()
     earlier = status_due()
     write_file("other.csv", two_positions)
@@ -1204,7 +1060,7 @@ test "whenever its folder is moved, status answers for one job or the other" wit
 }
 
 test "a job's files may be links to others in its folder" with scenarios {
-  with_tool(() => {
+  with_sample(() => {
     write_file("job/kept/records", "old")
     make_link("job/checkpoint", to: "progress")
     make_link(

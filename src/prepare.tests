@@ -4,9 +4,10 @@ import server/scenarios {
   run_command, start_command, write_file,
 }
 import ./examples { Collar, Layout, Minute, assignment_header, at, position_header }
-import ./main { cut_warning, with_program }
+import ./main { with_empty_disk }
 import ./meddling { Edit, make_link, meddle_anywhere, meddle_at, move, open_files, stopped_by_edit }
 import ./records { Assignment, Position }
+import ./sample_job { cut_warning }
 
 const weekend = "prepare positions --into all.csv sat.csv sun.csv"
 
@@ -40,7 +41,7 @@ const both_days = """
 const weekend_summary = "prepared: 8 read, 5 written, 1 repeated, 2 without a fix\n"
 
 fn with_weekend(scene: fn()) {
-  with_program(() => {
+  with_empty_disk(() => {
     write_file("sat.csv", saturday)
     write_file("sun.csv", sunday)
     scene()
@@ -86,7 +87,7 @@ test "a file that's named twice is read twice" with scenarios {
 }
 
 test "positions that tie keep their order, and repeats go by the instant" with scenarios {
-  with_program(() => {
+  with_empty_disk(() => {
     write_file(
       "b.csv",
       """
@@ -133,7 +134,7 @@ test "assignments that tie keep the command line's order, and none is left out" 
     ("C2,{month},\"Flat, east\"\n", "C1,2027-01-02T08:00:00Z,2027-01-02T12:00:00Z,Yard\n")
   (north, hill) = ("C1,{month},North\n", "C1,{month},Hill\n")
   sorted = "{assignment_header}{north}{hill}{north}{yard}{flat}"
-  with_program(() => {
+  with_empty_disk(() => {
     write_file("plan.csv", "{assignment_header}{flat}{yard}{north},,,\n{hill}")
     write_file(
       "changes.csv",
@@ -151,7 +152,7 @@ test "assignments that tie keep the command line's order, and none is left out" 
 }
 
 test "the bad lines of every file are named and counted" with scenarios {
-  with_program(() => {
+  with_empty_disk(() => {
     write_file(
       "a.csv",
       """
@@ -179,7 +180,7 @@ test "the bad lines of every file are named and counted" with scenarios {
 }
 
 test "the output can't be one of the inputs" with scenarios {
-  with_program(() => {
+  with_empty_disk(() => {
     write_file("all.csv", "{position_header}C1,2027-01-02T09:00:00Z,-43.52,172.62\n")
     expect_refused("prepare positions --into ./all.csv all.csv", 2, [
       "all.csv is the output, so it can't be an input",
@@ -199,7 +200,7 @@ test "an input in the work folder is refused, and stays" with scenarios {
 
 test "only the first 20 bad lines are named, and no warning comes with them" with scenarios {
   count = each(19, 20, 21, 50)
-  with_program(() => {
+  with_empty_disk(() => {
     write_file("a.csv", assignment_header + "x\n".repeat(10))
     write_file("b.csv", assignment_header + "x\n".repeat(count - 10).trim())
     reason = "a row has a different number of cells than the header"
@@ -235,7 +236,7 @@ test "an output that differs in any way is left as it is" with scenarios {
 test "a long output is compared to its end" with scenarios {
   plan = "{assignment_header}A,{at(0)},{at(1)},{"North".repeat(500_000)}1\n"
   command = "prepare assignments --into all.csv plan.csv"
-  with_program(() => {
+  with_empty_disk(() => {
     write_file("plan.csv", plan)
     for _ in 0..2 {
       expect_prepares(command, "prepared: 1 read, 1 written\n", plan)
@@ -288,7 +289,7 @@ test "positions match a plain version" (first: DrawnFile, rest: Few<DrawnFile>) 
   kept.sort_by(fix => (fix.collar[..], fix.time))
   stdout = "prepared: {lines.size} read, {kept.size} written, {fixes.size - kept.size} repeated, "
     + "{lines.size - fixes.size} without a fix\n"
-  with_program(() => {
+  with_empty_disk(() => {
     (names, warnings) = write_downloads(downloads, position_header, line => {
       longitude = if line.variant < 3 { "172.6" } else { "" }
       "{line.collar.id},{line.time_cell()},{latitudes[line.variant]},{longitude}\n"
@@ -313,7 +314,7 @@ test "joining prepared assignments gives the paddock that the unsorted lines giv
   unsorted = downloads.flat_map(file => file.lines).map(line => line.assignment())
   sorted = unsorted.sorted_by(it => (it.collar[..], it.start))
   everywhere = Collar.all.flat_map(it => List.filled_by(12, i => examples.position(it.id, i)))
-  with_program(() => {
+  with_empty_disk(() => {
     (names, warnings) = write_downloads(downloads, assignment_header, line => {
       it = line.assignment()
       "{it.collar},{line.time_cell()},{it.expiry},{it.paddock}\n"
@@ -332,7 +333,7 @@ test "odd cells are written as in matches.csv, and the join accepts them" with s
   collar = each("\"a,b\"", "\"a\"\"b\"", "a\tb", "\u{2060}a", "=a", "\"a\"", "\u{85}", "\",\"")
   time =
     each("0000-01-01T01:00:00+01:00", "9999-12-31T23:59:59.9999999999Z", "2016-12-31T23:59:60.5Z")
-  with_program(() => {
+  with_empty_disk(() => {
     write_file("p.csv", "{position_header}{collar},{time},+9e1,\".50\"\n")
     write_file("a.csv", assignment_header)
     expect run_command("prepare positions --into all.csv p.csv").exit_code == 0
