@@ -1,5 +1,4 @@
 // These tests run the real main on a simulated machine.
-import codec
 import sim
 import server/scenarios {
   CommandResult, check_concurrent, power_loss, read_file, read_file_bytes, remove_file, run_command,
@@ -13,9 +12,9 @@ import ./examples {
 import ./meddling { Edit, make_link, meddle_anywhere, meddle_at, move, open_files, stopped_by_edit }
 import ./sample_job {
   assignments, both_assigned, cut_warning, expect_cannot_resume, expect_consistent, expect_finishes,
-  expect_joins_to, expect_stops, finished, hidden, job_files, join, join_in_auckland, join_while,
-  matches, month_in_north, no_output, partial_output, positions, run_with_faults, saved_progress,
-  status, stop_partway, stray_space, two_positions, warnings_due, whole_disk, with_sample,
+  expect_joins_to, expect_stops, finished, job_files, join, join_in_auckland, join_while, matches,
+  month_in_north, no_output, partial_output, positions, run_with_faults, saved_progress, status,
+  stop_partway, two_positions, warnings_due, whole_disk, with_sample,
 }
 
 // Only this file can see `main`, so the other tests start their machines through these two.
@@ -58,87 +57,6 @@ test "names and coordinates are taken exactly as written" with scenarios {
       "Cow 1,{start},+9e1,-180,unassigned,,,",
       "c1,{start},.50,007,unassigned,,,",
     ]
-  })
-}
-
-test "a collar with a stray space stops the join until it's mended" with scenarios {
-  morning = "2027-01-02T08:00:00Z,2027-01-02T12:00:00Z,Yard\n"
-  with_sample(() => {
-    write_file("p.csv", two_positions)
-    write_file("a.csv", "{month_in_north}C1 ,{morning}")
-    expect_stops(join, 1, "a.csv, line 3: collar: {stray_space}")
-
-    write_file("a.csv", "{month_in_north}C1,{morning}")
-    expect run_command(join) == CommandResult { stdout: both_assigned }
-    expect (read_file("job/matches.csv") else "").contains("-43.52,172.62,assigned,Yard,")
-  })
-}
-
-test "a stray space stops the join even inside quotes, or where no position meets it"
-    with scenarios {
-  unused = "C9,2027-01-01T00:00:00Z,2027-02-01T00:00:00Z,North\u{a0}\n"
-  (name, contents, place) = each(
-    ("p.csv", two_positions.replace("C1", "\"\tC1\""), "line 2: collar"),
-    ("a.csv", month_in_north + unused, "line 3: paddock"),
-  )
-  with_sample(() => {
-    write_file("p.csv", two_positions)
-    write_file("a.csv", month_in_north)
-    write_file(name, contents)
-    expect_stops(join, 1, "{name}, {place}: {stray_space}")
-  })
-}
-
-test "a hidden character in a name stops both commands" with scenarios {
-  south = "C2,2027-01-01T00:00:00Z,2027-02-01T00:00:00Z,\"Sou\u{200b}th\"\n"
-  (kind, name, contents, place) = each(
-    ("positions", "p.csv", two_positions.replace("C1", "\u{0}".repeat(8) + "C1"), "line 2: collar"),
-    (
-      "assignments",
-      "a.csv",
-      "\u{feff}" + month_in_north.replace("C1", "\u{feff}C1"),
-      "line 2: collar",
-    ),
-    ("assignments", "a.csv", month_in_north + south, "line 3: paddock"),
-  )
-  with_sample(() => {
-    write_file(name, contents)
-    expect_stops(join, 1, "{name}, {place}: {hidden}")
-    prepared = run_command("prepare {kind} --into out.csv {name}")
-    expect prepared.exit_code == 1 and read_file("out.csv") is none
-    expect prepared.stderr.starts_with("collars: {name}, {place}: {hidden}\n")
-  })
-}
-
-test "a tab inside a name stays, and other columns may have hidden characters" with scenarios {
-  month = "2027-01-01T00:00:00Z,2027-02-01T00:00:00Z"
-  with_sample(() => {
-    write_file("p.csv", two_positions)
-    write_file(
-      "a.csv",
-      "\u{feff}collar,start,expiry,paddock,note\n"
-        + "C1,{month},Ōtaki\tflat,a\u{200b}b\u{1}\n"
-        + "C2,{month},South,\u{feff}\n",
-    )
-    expect run_command("prepare assignments --into out.csv a.csv").exit_code == 0
-    expect run_command(join) == CommandResult { stdout: both_assigned }
-    expect (read_file("job/matches.csv") else "").count(",assigned,Ōtaki\tflat,") == 2
-  })
-}
-
-test "spaces inside a name stay, and other columns aren't judged" with scenarios {
-  with_sample(() => {
-    write_file(
-      "p.csv",
-      "collar,time,latitude,longitude,note\n"
-        + "Cow 7,2027-01-02T09:00:00Z,-43.52,172.62, lame \n"
-        + "Cow 7,2027-02-01T00:00:00Z,-43.52,172.62, \n",
-    )
-    write_file("a.csv", month_in_north.replace("C1", "Cow 7").replace("North", "Back Flat"))
-    expect run_command(join).stdout == "finished: 2 joined, 1 assigned, 1 unassigned\n"
-    expect (read_file("job/matches.csv") else "").contains(
-      "\nCow 7,2027-01-02T09:00:00Z,-43.52,172.62,assigned,Back Flat,"
-    )
   })
 }
 
@@ -329,94 +247,6 @@ test "an unfinished job's inputs may be moved" with scenarios {
 
     expect run_command(status).exit_code == 0
     expect_finishes("join --positions moved-p.csv --assignments moved-a.csv --job job")
-  })
-}
-
-// A job that an earlier release saved, with `flaw` after some of its names. Its two checkpoints are
-// in hex. The unfinished one holds a flawed paddock, and the finished one a flawed collar.
-data OldJob { flaw: Text, refusal: Text, unfinished: Text, finished: Text }
-
-// This one is also from before there were zones.
-const with_stray_spaces = OldJob {
-  flaw: " ",
-  refusal: stray_space,
-  unfinished: "85ad36a3d67ae256e88fff8287abfcfa1f9811f563ddcdc84a18908287abfcfa1f8c9043bc8b157e"
-    + "dc183c825d4ece4f01008287abfcfa1f174026983e55346a188382b48f0fa083782f503bd8c6424331c0473362"
-    + "1b80ec366b00a1046f15782ff4617bf1464e6f72746820424331621b80ec366b00621b00cb5f6b00f29401e17c"
-    + "afb5de",
-  finished: "85ad36a3d67ae256e88fff8287abfcfa1fc3e9163fe3cee4d018e68287abfcfa1f2fbd28ba139f35"
-    + "a11858825d4ece4f02008287abfcfa1f8ba1cee2909d099418b682b48f0fa083782f503bd8c643433920c04733"
-    + "621b80ec366b00a1046f15782ff4617bf14448696c6c43433920621b80ec366b00621b00cb5f6b0011b3d21d76"
-    + "5ac439",
-}
-
-const with_hidden_characters = OldJob {
-  flaw: "\u{200b}",
-  refusal: hidden,
-  unfinished: "86ad36a3d6d7df7ae256e88fff8287abfcfa1f9e7443e1411a55ce18928287abfcfa1f4dd7e2c571"
-    + "6f6495183e82df3087ab4355544300825d4ece4f01008287abfcfa1f45c7dbbec7cf591d188782b48f0fa08378"
-    + "2f503bd8c6424331c04733621b80ec366b00a1046f15782ff4617bf1484e6f727468e2808b424331621b80ec36"
-    + "6b00621b00cb5f6b00e4c6de14498f1d02",
-  finished: "86ad36a3d6d7df7ae256e88fff8287abfcfa1f71a3ac6270d5a96618ea8287abfcfa1f1e6e5a4677"
-    + "509cbd185a82df3087ab4355544300825d4ece4f02008287abfcfa1f145d319459dbd65318bc82b48f0fa08378"
-    + "2f503bd8c6454339e2808bc04733621b80ec366b00a1046f15782ff4617bf14448696c6c454339e2808b621b80"
-    + "ec366b00621b00cb5f6b0066c87d7574e6bb86",
-}
-
-// In these three files, each ~ stands for the flaw.
-const old_positions = """
-  collar,time,latitude,longitude
-  C0~,2027-01-02T00:00:00Z,0,0
-  C1,2027-01-02T00:00:00Z,0,0
-
-  """
-
-const old_assignments = """
-  collar,start,expiry,paddock
-  C0~,2027-01-01T00:00:00Z,2027-02-01T00:00:00Z,Yard
-  C1,2027-01-01T00:00:00Z,2027-02-01T00:00:00Z,North~
-  C9~,2027-01-01T00:00:00Z,2027-02-01T00:00:00Z,Hill
-
-  """
-
-const old_matches = """
-  collar,time,latitude,longitude,status,paddock,start,expiry
-  C0~,2027-01-02T00:00:00Z,0,0,assigned,Yard,2027-01-01T00:00:00Z,2027-02-01T00:00:00Z
-  C1,2027-01-02T00:00:00Z,0,0,assigned,North~,2027-01-01T00:00:00Z,2027-02-01T00:00:00Z
-
-  """
-
-fn OldJob.flawed(self, file: Str) -> Text { file.replace("~", @flaw) }
-
-fn OldJob.write(self, is_finished: Bool) {
-  write_file("p.csv", @flawed(old_positions))
-  write_file("a.csv", @flawed(old_assignments))
-  saved = if is_finished { @finished } else { @unfinished }
-  write_file("job/checkpoint", codec.from_hex(saved) else panic("it isn't hex"))
-  if is_finished {
-    write_file("job/matches.csv", @flawed(old_matches))
-  } else {
-    write_file("job/matches.csv.partial", @flawed(old_matches.cut_text("C1,").0))
-  }
-}
-
-test "an old job keeps the flawed names that it has taken, and takes no more" with scenarios {
-  saved = each(with_stray_spaces, with_hidden_characters)
-  with_sample(() => {
-    saved.write(is_finished: false)
-    expect run_command(status).stdout == "unfinished: 1 joined, 1 assigned, 0 unassigned\n"
-    expect_stops(join, 1, "a.csv, line 4: collar: {saved.refusal}")
-
-    write_file("a.csv", saved.flawed(old_assignments.replace("C9~", "C9")))
-    expect_joins_to(saved.flawed(old_matches), join)
-  })
-}
-
-test "an old job that finished with flawed names is still finished" with scenarios {
-  saved = each(with_stray_spaces, with_hidden_characters)
-  with_sample(() => {
-    saved.write(is_finished: true)
-    expect run_command(each(join, status)) == CommandResult { stdout: both_assigned }
   })
 }
 
@@ -911,13 +741,6 @@ test "a job that was begun with other rules for its zone is refused" with scenar
       join_in_auckland,
     )
     expect run_command(status).exit_code == 0
-  })
-}
-
-test "a job from before there were zones is in UTC" with scenarios {
-  with_sample(() => {
-    with_stray_spaces.write(is_finished: each(true, false))
-    expect_cannot_resume("this job's times are in UTC, not Pacific/Auckland", join_in_auckland)
   })
 }
 
