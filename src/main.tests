@@ -1,20 +1,19 @@
 // These tests run the real main on a simulated machine.
-import sim
 import server/scenarios {
   CommandResult, check_concurrent, power_loss, read_file, read_file_bytes, remove_file, run_command,
-  start_command, write_file,
+  write_file,
 }
 import ./checkpoint { Counts }
 import ./examples {
   Herd, Report, Stay, assignment_header, assignments_file, plain_output, position_header,
   positions_file,
 }
-import ./meddling { Edit, make_link, meddle_anywhere, meddle_at, move, open_files, stopped_by_edit }
+import ./meddling { Edit, meddle_anywhere, meddle_at, open_files, stopped_by_edit }
 import ./sample_job {
   assignments, both_assigned, cut_warning, expect_cannot_resume, expect_consistent, expect_finishes,
-  expect_joins_to, expect_stops, finished, job_files, join, join_while, matches, month_in_north,
-  no_output, partial_output, positions, run_with_faults, saved_progress, status, stop_partway,
-  two_positions, warnings_due, whole_disk, with_sample,
+  expect_joins_to, expect_stops, job_files, join, join_while, matches, month_in_north, no_output,
+  partial_output, positions, run_with_faults, saved_progress, status, stop_partway, two_positions,
+  warnings_due, whole_disk, with_sample,
 }
 
 // Only this file can see `main`, so the other tests start their machines through these two.
@@ -481,118 +480,6 @@ test "an input is never overwritten" with scenarios {
   })
 }
 
-test "status says what has been saved" with scenarios {
-  with_sample(() => {
-    expect_stops(status, 2, "job: no such file or folder")
-    stop_partway()
-    expect run_command(status).stdout == "unfinished: 2 joined, 1 assigned, 1 unassigned\n"
-    expect_finishes(join)
-    expect run_command(status) == CommandResult { stdout: finished }
-  })
-}
-
-test "status says that the wrong folder has no job in it, and join can start one there"
-    with scenarios {
-  with_sample(() => {
-    write_file("photos/notes.txt", "calving\n")
-    expect_stops("status --job photos", 2, "photos has no job in it")
-    expect run_command(join.replace("--job job", "--job photos")).stdout == finished
-    expect read_file("photos/notes.txt") == "calving\n"
-  })
-}
-
-test "a folder with only an unfinished output is a job that has saved nothing" with scenarios {
-  with_sample(() => {
-    write_file("job/matches.csv.partial", "collar,ti")
-    stdout = "unfinished: 0 joined, 0 assigned, 0 unassigned\n"
-    expect run_command(status) == CommandResult { stdout }
-  })
-}
-
-test "status can be asked while a join runs" with scenarios {
-  with_sample(() => {
-    stop_partway()
-    running = simulate(only: [], () => {
-      process = start_command("{join} --save-every 2")
-      answer = run_command(status)
-      expect answer.exit_code == 0
-      expect answer.stdout.starts_with("unfinished: ") or answer.stdout == finished
-      process
-    })
-
-    expect running.wait_for_exit(1h) == 0
-    expect read_file("job/matches.csv") == matches
-  })
-}
-
-// What `status` has to say of the files that are in the job's folder now, if none is damaged.
-fn status_due() -> CommandResult {
-  counts = saved_progress().counts.summary()
-  match job_files.map(name => read_file_bytes(name) is not none) {
-    [_, _, true] => CommandResult { stdout: "finished: {counts}\n" }
-    [false, false, false] => CommandResult {
-      exit_code: 2,
-      stderr: "collars: job has no job in it\n",
-    }
-    [true, false, false] => CommandResult { exit_code: 3, stderr: "collars: {no_output}\n" }
-    else => CommandResult { stdout: "unfinished: {counts}\n" }
-  }
-}
-
-type Stop = kill | power_cut
-
-test "wherever a join has got to or was stopped, its output is called missing only once it's moved"
-    with scenarios {
-  stop = each(Stop.all)
-  with_sample(() => {
-    write_file("job/notes.txt", "calving\n")
-    (_, while_running) = meddle_anywhere("{join} --save-every 6", limit: 100, pause => {
-      answer = run_command(status)
-      expect answer == status_due()
-      if stop is :kill { sim.kill(pause.process) } else { power_loss() }
-      answer
-    })
-
-    stopped = run_command(status)
-    expect stopped == status_due()
-    expect while_running?.exit_code != 3 and stopped.exit_code != 3
-
-    saved = read_file_bytes("job/checkpoint") else return
-    name = if stopped.stdout == finished { "job/matches.csv" } else { "job/matches.csv.partial" }
-    records = read_file_bytes(name) else panic("there's no output")
-    remove_file(name)
-    for command in [status, join] { expect_stops(command, 3, no_output) }
-    expect job_files.map(file => read_file_bytes(file)) == [saved, none, none]
-
-    write_file(name, records)
-    expect run_command(status) == stopped
-    expect_finishes(join)
-  })
-}
-
-type Milestone = folder | output | checkpoint | end
-
-fn Milestone.reach(self) {
-  match self {
-    :folder => write_file("job/notes.txt", "calving\n")
-    :output => write_file("job/matches.csv.partial", "collar,ti")
-    :checkpoint => stop_partway()
-    :end => expect_finishes(join)
-  }
-}
-
-test "a job that moves on while status looks at it isn't called missing or damaged" with scenarios {
-  (from, to) = (each(Milestone.all), each(Milestone.all))
-  if Int(to) <= Int(from) { return }
-  with_sample(() => {
-    from.reach()
-    earlier = status_due()
-    (answer, _) = meddle_anywhere(status, limit: 20, _ => to.reach())
-    is_between = answer.exit_code == 0 and answer.stdout.starts_with("unfinished: ")
-    expect answer == earlier or answer == status_due() or is_between
-  })
-}
-
 test "progress is saved, less and less often, while assignments nest deeper" with scenarios {
   nested = List.filled_by(100, i => examples.assignment("C0", i, 1000 - i, "North"))
   with_sample(() => {
@@ -634,105 +521,5 @@ test "no option of any command can be given twice, however it's written" with sc
     // So an option that's added later has to be added here.
     expect run_command("{command} --help").stdout.count("\n  --") == given.size
     expect_given_twice(option, "{command} {first} {option}{each(" ", "=")}{value}{each("", "0")}")
-  })
-}
-
-test "a job's folder is the same however its path ends" with scenarios {
-  folder = each("job", "./job") + each("/", "/.", "/./", "/./.", "//.")
-  with_sample(() => {
-    if each(true, false) { stop_partway() }
-    expect_joins_to(matches, join.replace("--job job", "--job {folder}"))
-    expect run_command("status --job {folder}") == CommandResult { stdout: finished }
-  })
-}
-
-test "a job can be in the current folder, by any name" with scenarios {
-  with_sample(() => {
-    command = join.replace("--job job", "--job {each(".", "./.", "/here/.")}")
-    expect run_command(command) == CommandResult { stdout: finished }
-    expect read_file("matches.csv") == matches
-  })
-}
-
-const other_join = "join --positions other.csv --assignments a.csv --job job"
-
-test "a join whose folder is renamed leaves the next job of that name alone" with scenarios {
-  with_sample(() => {
-    write_file("other.csv", two_positions)
-    first = join_while(() => {
-      move("job", "old")
-      expect run_command(other_join) == CommandResult { stdout: both_assigned }
-    })
-
-    expect run_command(status) == CommandResult { stdout: both_assigned }
-    expect first == CommandResult { stdout: finished } and read_file("old/matches.csv") == matches
-    expect run_command(join.replace("--job job", "--job old")) == first
-  })
-}
-
-// Every file below the folder that's now called "job".
-fn files_in_job() -> Map<Text, List<u8>> {
-  var files = whole_disk().0
-  files.retain((name, _) => name.starts_with("job/"))
-  files
-}
-
-test "whenever its folder is moved, a join changes nothing in the next job of that name"
-    with scenarios {
-  (is_resumed, next_is_finished) = (each(true, false), each(true, false))
-  with_sample(() => {
-    if is_resumed { stop_partway() } else { write_file("job/notes.txt", "calving\n") }
-    write_file("other.csv", two_positions + if next_is_finished { "" } else { "bad\n" })
-    (first, next_job) = meddle_anywhere("{join} --save-every 6", limit: 130, _ => {
-      move("job", "old")
-      expect run_command("{other_join} --save-every 1").exit_code == Int(not next_is_finished)
-      files_in_job()
-    })
-
-    if next_job is none { return }
-    expect files_in_job() == next_job
-
-    // Until it has opened its folder, it's just a later run of the next job, with other inputs.
-    if first.exit_code == 3 {
-      expect first.stderr.starts_with("collars: p.csv isn't the file that this job joined")
-    } else {
-      expect first == CommandResult { stdout: finished } and read_file("old/matches.csv") == matches
-    }
-
-    expect run_command(join.replace("--job job", "--job old")) == CommandResult { stdout: finished }
-    expect read_file("old/matches.csv") == matches
-  })
-}
-
-test "whenever its folder is moved, status answers for one job or the other" with scenarios {
-  from = each(Milestone.checkpoint, Milestone.end)
-  with_sample(() => {
-    from.reach()
-    earlier = status_due()
-    write_file("other.csv", two_positions)
-    (answer, _) = meddle_anywhere(status, limit: 30, _ => {
-      move("job", "old")
-      expect run_command(other_join).exit_code == 0
-    })
-
-    expect answer == earlier or answer == status_due()
-  })
-}
-
-test "a job's files may be links to others in its folder" with scenarios {
-  with_sample(() => {
-    write_file("job/kept/records", "old")
-    make_link("job/checkpoint", to: "progress")
-    make_link(
-      "job/matches.csv.partial",
-      to: each("kept/records", "/here/job/kept/records", "../job/kept/records"),
-    )
-    write_file("other.csv", positions.replace("-43.54", "south"))
-    expect run_command("{other_join} --save-every 1").exit_code == 1
-    for command in [join, join, status] {
-      expect run_command(command) == CommandResult { stdout: finished }
-    }
-
-    expect read_file("job/kept/records") == matches and read_file_bytes("job/progress") is not none
   })
 }

@@ -11,6 +11,9 @@ pub const join = "join --positions p.csv --assignments a.csv --job job"
 
 pub const join_in_auckland = "{join} --zone Pacific/Auckland"
 
+// Another job in the same folder.
+pub const other_join = "join --positions other.csv --assignments a.csv --job job"
+
 pub const status = "status --job job"
 
 pub const positions = """
