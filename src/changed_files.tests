@@ -3,10 +3,12 @@ import server/scenarios {
   CommandResult, read_file, read_file_bytes, remove_file, run_command, write_file,
 }
 import ./checkpoint { Counts }
+import ./examples { assignment_header, at, position_header }
 import ./meddling { Edit, meddle_anywhere, meddle_at, open_files, stopped_by_edit }
 import ./sample_job {
-  assignments, expect_cannot_resume, expect_finishes, expect_stops, job_files, join, join_while,
-  matches, no_output, partial_output, positions, saved_progress, status, stop_partway, with_sample,
+  assignments, expect_cannot_resume, expect_finishes, expect_joins_to, expect_stops, job_files,
+  join, join_in_auckland, join_while, matches, no_output, partial_output, positions, saved_progress,
+  status, stop_partway, with_sample,
 }
 
 test "an input that changed before the saved place is refused until it's put back" with scenarios {
@@ -171,5 +173,38 @@ test "a damaged checkpoint, or someone else's matches.csv, is left alone" with s
   with_sample(() => {
     write_file(each("job/checkpoint", "job/matches.csv"), "my own notes")
     expect_cannot_resume("job/checkpoint is missing or damaged")
+  })
+}
+
+test "an unsorted position can be mended, but not by moving it before one that was saved"
+    with scenarios {
+  (north, yard) =
+    ("2027-01-01T00:00:00Z,2027-01-05T00:00:00Z", "2027-01-02T08:00:00Z,2027-01-02T12:00:00Z")
+  [morning, noon, fourth, fifth, sixth] = ["02T09", "02T12", "04T00", "05T00", "06T00"].map(
+    at => "C1,2027-01-{at}:00:00Z,-43.52,172.62"
+  ) else panic("there are five")
+  first_lines = "{position_header}{morning}\n{noon}\n"
+  with_sample(() => {
+    write_file("a.csv", "{assignment_header}C1,{north},North\nC1,{yard},Yard\n")
+    write_file("p.csv", "{first_lines}{fifth}\n{fourth}\n")
+    reason = "out of order: the join has already reached collar C1 at 2027-01-05T00:00:00Z"
+    expect_stops("{join} --save-every 1", 1, "p.csv, line 5: {reason}")
+    expect run_command(status)
+      == CommandResult { stdout: "unfinished: 3 joined, 2 assigned, 1 unassigned\n" }
+
+    write_file("p.csv", "{first_lines}{fourth}\n{fifth}\n")
+    expect_cannot_resume("p.csv isn't the file that this job joined")
+
+    write_file("p.csv", "{first_lines}{fifth}\n{sixth}\n")
+    whole = """
+      collar,time,latitude,longitude,status,paddock,start,expiry
+      {morning},assigned,Yard,{yard}
+      {noon},assigned,North,{north}
+      {fifth},unassigned,,,
+      {sixth},unassigned,,,
+
+      """
+    expect_joins_to(whole, join)
+    expect_cannot_resume("this job's times are in UTC, not Pacific/Auckland", join_in_auckland)
   })
 }

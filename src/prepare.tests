@@ -151,6 +151,33 @@ test "assignments that tie keep the command line's order, and none is left out" 
   })
 }
 
+test "a correction wins a tie, but can't shorten an earlier assignment" with scenarios {
+  (north, hill) =
+    ("2027-01-01T00:00:00Z,2027-02-01T00:00:00Z", "2027-01-01T00:00:00Z,2027-01-10T00:00:00Z")
+  reports = ["01-05", "01-20", "02-01"].map(day => "C1,2027-{day}T00:00:00Z,-43.52,172.62")
+  with_empty_disk(() => {
+    write_file("plan.csv", "{assignment_header}C1,{north},North\n")
+    write_file("fix.csv", "{assignment_header}C1,{hill},Hill\n")
+    write_file(draft_name, "{assignment_header}C9,2027-0")  // A killed run left this.
+    expect_prepares(
+      "prepare assignments --into all.csv plan.csv fix.csv",
+      "prepared: 2 read, 2 written\n",
+      "{assignment_header}C1,{north},North\nC1,{hill},Hill\n",
+    )
+
+    write_file("p.csv", position_header + reports.join("\n") + "\n")
+    expect run_command("join --positions p.csv --assignments all.csv --job job")
+      == CommandResult { stdout: "finished: 3 joined, 2 assigned, 1 unassigned\n" }
+    expect read_file("job/matches.csv") == """
+      collar,time,latitude,longitude,status,paddock,start,expiry
+      {reports[0]},assigned,Hill,{hill}
+      {reports[1]},assigned,North,{north}
+      {reports[2]},unassigned,,,
+
+      """
+  })
+}
+
 test "the bad lines of every file are named and counted" with scenarios {
   with_empty_disk(() => {
     write_file(
