@@ -1,9 +1,13 @@
 # collars
 
-Matches each livestock collar position to the paddock assignment that was in force at the time. It
-streams through two sorted CSV files and appends one record for each position. If it's killed or the
-power fails, run the same command again: it goes on from its last checkpoint, and the finished file
-is the same as if it had never stopped. `prepare` makes those two files from raw downloads.
+`collars` tells a rancher which paddock each animal was assigned to whenever its tracking collar
+reported a position. It has three commands:
+
+- `join` reads a sorted CSV file of positions and one of assignments, and writes one record for each
+  position. It keeps its output and its progress in a folder, which is called a job. If it's killed or
+  the power fails, run the same command again. The finished file is the same as if it had never stopped.
+- `status` says how far a job has got.
+- `prepare` makes each of the two sorted files from raw downloads.
 
 ## Try it
 Build it with `stet build -o tmp/collars`, and then:
@@ -35,7 +39,7 @@ C2,2027-01-02T09:00:00Z,-43.55,172.65,unassigned,,,
 
 ## From downloads to matches
 Collars give a file a day, in time order, with overlaps and rows that have no fix. Prepare each kind
-of file, and then join the two results:
+of file, and then join the two results. The file that `--into` names is called OUT below.
 
 ```sh
 cat > tmp/sat.csv <<END
@@ -74,7 +78,8 @@ collar,time,latitude,longitude,status,paddock,start,expiry
 - A position whose latitude and longitude are both empty has no fix, and is left out. So is one with
   the same collar, instant and coordinates, as written, as an earlier one. No assignment is left out.
 - Records that tie keep their order: the earlier file on the command line, and then the earlier line.
-  The later assignment wins a tie, so **name a file of corrections last**.
+  The later assignment wins a tie, so **name a file of corrections last**. A correction wins a tie, but
+  it can't shorten an earlier assignment, which applies again once the correction has expired.
 - An OUT that's already there is never changed. To take in another day, prepare into a new name.
 - Work files go in the folder `OUT.preparing`, which is removed at the end. After a kill, OUT is absent
   or whole, and the same command clears that folder and starts over.
@@ -126,7 +131,8 @@ space. Nor can it have a hidden character anywhere: U+0000 to U+001F other than 
 or U+FEFF. **Other look-alike names aren't noticed.** `C1` with a Cyrillic `С`, or with another
 invisible character such as U+2060, is another collar.
 
-- An assignment is in force at its start, and no longer at its expiry.
+- An assignment is in force at its start, and no longer at its expiry. Nothing else ends it, not even a
+  later one with the same start.
 - Of those in force, the one that started last wins.
 - Of those that started together, the one on the later line wins.
 - Positions with the same collar and time each get a record, in the file's order.
@@ -160,112 +166,59 @@ grows only with the longest line, and with how many of one collar's assignments 
 such a run took about 6% longer.
 
 ## What's proved, and what's tested
-The proofs are about records. They start at each record that the CSV reader gives, and stop at each
-one that's handed to the CSV writer, and at the calls that write, sync and rename files. They don't
-cover another program that changes those files during a run. Checksums catch that, with these limits:
-- If the draft is replaced in the instant between its last check and its rename, the other file becomes
-  OUT. `prepare` then exits with 2, and leaves that file for you to remove. A draft that's only edited
-  in that instant is removed, unless the run is killed first.
+The proofs hold for every input, but they're about records, and the order in which files are written,
+synced and renamed. Reading and writing CSV, reading times and what the commands print are only tested.
+
+### Proved of joining
+- Each position that's read gets one record, in order, and the counts are exact. The record names the
+  most recently started assignment in force, with ties as above, or says `unassigned` if there's none.
+- That stays true from each checkpoint to the next, so stopping changes no record. A checkpoint is saved
+  and restored as a whole, and the output is synced before its length is saved.
+- Once an input is open, no row is skipped. No name is joined until it has passed the checks for stray
+  spaces and hidden characters. A new job never refuses sorted files as out of order.
+- A zone changes only how times are written, and never the instant that one names. A job that has saved
+  output only goes on in a zone whose rules have the same checksum.
+- The output only becomes `matches.csv` once both inputs have been read to their ends, and all three
+  files have passed their checks. A join makes every change through the one folder that it opened.
+- `status` only calls a job unfinished if it saw `matches.csv.partial`.
+
+### Proved of preparing
+- Once the records are sorted, a position is left out exactly when it repeats an earlier one, and no
+  assignment is left out or moved. Each line that's taken in is counted, and a bad one means no new OUT.
+- OUT is only made by renaming a work file that has been synced and has passed its check. An OUT that was
+  already there is never changed, and the run only succeeds if it passes a comparison with that file.
+- `prepare` only writes to files that it has just created. It doesn't clear its work folder until every
+  input has passed the check that it's somewhere else.
+
+### Checked on every run
+`join` and `prepare` check that values are in range, and that the records come in order. Before the output gets
+its name, they check that the inputs haven't changed, and that the output holds what was written.
+`prepare` also checks its work files, that its counts add up, and OUT itself last of all. The checksums
+are CRC-64, which catches accidents and not forgery.
+
+### Only tested
+- `join` and `prepare` are compared with slow, plain versions on random inputs. Only tests show that `prepare`
+  takes in every line and sorts the very records that it read, that its comparison with OUT is right, and
+  which lines and names are bad.
+- Jobs are stopped and resumed after every record. Only tests show that a run starts at the right record
+  of each input, and that the saved length of the output has just the records counted. The proofs rely on
+  both. It's also only tested that a resumed job accepts sorted files, and that a join comes to an end.
+- Simulated kills, power cuts and failing disks test what the disk holds after a crash. The scripts in
+  test/ and slow/ also kill the built program, with up to ten million positions.
+- Files are changed, folders are moved and second runs are started while a command works. That tests the
+  locks, that changes are noticed, that work files stay in their folder, and the rest of what `status` says.
+- Times worked out by hand test that a zone's name finds the right offsets, and that zones are told apart.
+- Options and how often progress is saved are only tested too. Time and memory were measured by hand.
+
+### Limits
+The proofs don't cover another program that changes the files during a run. The checks catch that, with
+these limits:
+- If the work file that's about to become OUT is replaced in the instant after its last check, the other
+  file becomes OUT. `prepare` then exits with 2, and leaves that file for you to remove. One that's only
+  edited in that instant is removed, unless the run is killed first.
 - A change to OUT or to a job's output that comes during or after its last check may go unnoticed. A
   later `status` finds one in `matches.csv`.
 - A run's folder is the one that had the name when the run opened it, just after starting. If the name
   has passed to another job by then, this is just one more run of that job.
 - Two jobs that share a file by a hard link, as after `cp -l`, can still change it for each other.
   And `prepare` clears `OUT.preparing` even if a stopped or finished job is in there.
-
-### Joining
-Proved, for every input:
-- Each position that's taken gets exactly one record, in order. It repeats the position, and has the
-  paddock, start and expiry of the most recently started assignment in force, with ties as above, or
-  says `unassigned` if there's none. No assignment that's read later could have changed that answer.
-  So no record names one that has expired, hasn't started or is another collar's.
-- The counts that a join saves and returns are those of these records.
-- Both of those rules hold in a new job, and from each checkpoint to the next (src/history.stet). So the
-  same positions and assignments give the same records, wherever the job was stopped, and in any zone.
-- Each time in a record is written as text that reads back as the same instant, to the nanosecond, and
-  the zone changes no other cell. The offset is the one that the zone's rules give for that instant,
-  or zero if that isn't whole minutes or the local year would be outside 0 to 9999.
-- A job keeps its zone. What's proved is that a run writes all its records in one zone, and only
-  accepts a job with saved output if the saved zone has the same checksum as its own. That other rules
-  give another checksum is only tested.
-- Once an input is open, no row is skipped, even a bad one, and the two files are read together in
-  order of collar and time.
-- Sorted files are never refused as out of order. That's proved for a new job, and only tested for a
-  resumed one.
-- No record is joined until its collar and its paddock have passed the checks for stray spaces and
-  hidden characters.
-- The place in both inputs, the assignments that can still apply, the counts and the output's length
-  are saved together, and read back exactly. Each place is just after the last record joined, and the
-  output is synced before its length is saved.
-- A run restores all of those from one checkpoint, and cuts the output to the saved length. It only
-  starts from the beginning if there's no checkpoint.
-- The output is only named `matches.csv` after a save with both inputs at their ends, and after the
-  checks of all three files have passed.
-- `status` only calls a job unfinished if it saw `matches.csv.partial`.
-- A join makes or opens one folder, once. It makes every other change through that, and none by a path.
-
-Only tested:
-- Reading and writing CSV, with its headers and coordinates, reading times, and what the commands print.
-  The whole join, from files to output, is compared with two plain joins. Drawn inputs are cut short, to
-  try the warning.
-- That NAME finds the right rules, that they give the right offsets, and that an unknown one changes
-  nothing. Times worked out by hand are tried around clock changes, and so are drawn inputs, stopped
-  after every record. Jobs are also run again in another zone, after faults and kills, and in a race.
-- Which names have a stray space or a hidden character, and that jobs saved before those checks still
-  open.
-- That an input is opened at the right record: its first, or the one that was waiting at the saved
-  place. And that the output's saved length has just the records counted. The proofs above need both
-  for a job to give the right file. Drawn inputs are stopped and resumed after every record.
-- What the disk holds after a crash. Simulations try kills, power cuts and disk failures at the file
-  operations, on fixed and drawn inputs, and on an output that's flushed between checkpoints.
-  test/kill.py kills the real program up to 34 times, and test/large.sh resumes a job that holds
-  900,000 assignments.
-- That `status` calls an output missing, or a folder no job, only when that's so. It's tried at each
-  file operation of a join, after a kill or a power cut there, and while a job moves on under it.
-- That an open folder stays the same one when it's moved. That's tried before each file operation of
-  `join` and `status`, and test/moved.py does it to the built program.
-- That each option of each command is refused if it's given twice.
-- That the lock keeps a second run out, that changed or damaged files are noticed, how often progress
-  is saved, and that a join comes to an end. Inputs are changed before each file operation of a run,
-  and gain a record between runs.
-
-Checked on every run: that the inputs are sorted, and their values are in range. Before each save, that
-they're still the same files, with the same sizes and times. On resuming and before the rename, the
-checksums of both inputs and the output. Those are CRC-64, which catches accidents and not forgery.
-
-### Preparing
-`prepare` sorts the records in work files, writes them to a draft, and renames the draft to OUT.
-
-Proved, for every input:
-- Each line that's taken in is counted as a record, as one with no fix, or as bad. Until one is bad,
-  each record is handed to the sorter once, and no draft is written if any was bad.
-- After sorting, a position is left out exactly when the same one came before it, and no assignment is
-  left out or moved. Each record that's kept is handed to the CSV writer once. The counts of those
-  written and those repeated are exact.
-- Records are compared by the collar's bytes, then the instant, and then their number in reading order.
-- OUT is only made by a rename that replaces nothing, after the draft's last record has been synced, and
-  the draft has passed its check. A run only succeeds after that rename, or after the comparison with an
-  existing OUT has passed, and once OUT has passed its own check.
-- Apart from keeping the work folder, it only writes to files that it has just created, and only removes
-  an OUT after its own rename. That folder isn't cleared until every input has passed the check that it's
-  somewhere else.
-
-Checked on every run, before OUT gets its name: that the sorter gives its records in that order, that
-the records read equal those written, repeated and without a fix, the checksums of the sorter's files,
-and that every input is still the same file, with the same size, time and checksum. Then the draft is
-read back, and has to have the size and checksum of what was written. So does OUT, last of all.
-
-Only tested:
-- That every line is taken in, and which are blank, bad or without a fix. Drawn, damaged lines are
-  compared with what `join` says of them.
-- That the sorter numbers records as they were read, and gives back the very ones that it was given.
-  It's compared with a plain sort, with runs of a few records and several rounds of merging.
-- The whole command, against a plain version on drawn downloads: that `join` accepts OUT, and picks the
-  paddock that the unsorted lines give. Also the comparison with an existing OUT, and what's printed.
-- What the disk holds after a kill, a power cut or a disk failure at each file operation. Before each of
-  them, too, an input or a work file is changed, the work folder is moved, OUT appears, or a second run
-  starts. Three runs also race for the lock.
-- That work files stay in their folder, and that clearing it removes nothing else.
-- The built program: test/prepare.py kills it over 2,000 downloads, slow/prepare.sh does that with ten
-  million positions, test/moved.py damages its draft and moves its folder, and test/places.sh tries links
-  and other folders. Memory was measured by hand.
